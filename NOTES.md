@@ -1,0 +1,15 @@
+# Notes
+
+## Open questions about the spec
+- **What are a component's size limits?** We take a smallest font size, a greatest line height and, optionally, a greatest width. The height is for one line, so a caller divides a taller box among its lines.
+- **Extra room compared with what?** With the component's design: the font size, baseline and line height that it has today.
+- **What is a shared row?** Any set of language and component pairs that the caller names. We assume that their line boxes start at the same top edge.
+- **What if the limits can't be met?** No setting is recommended for that row. The answer says how much room it would take, and other rows still get their settings.
+
+## Rules that must always hold
+1. Ink bounds, in whole font units, are exactly those of a plain scan, and so are overflow counts.
+2. A recommended setting never clips a glyph that I supplied.
+3. My text is never made smaller than its minimum size, and never outgrows its component's limits.
+4. Languages on a shared row always have the same baseline.
+5. I'm only told that text can't fit when no setting within my limits would hold it.
+6. If my design has to change, I'm told every string that it would have clipped, and no others.
