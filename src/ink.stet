@@ -9,6 +9,9 @@ pub fn InkBox.from_edges(left: i32, bottom: i32, right: i32, top: i32) -> InkBox
   if left <= right and bottom <= top { InkBox { left, bottom, right, top } } else { none }
 }
 
+// A shaper reports a space as a box with neither width nor height.
+pub inline fn InkBox.is_blank(self) -> Bool { (@left == @right) & (@bottom == @top) }
+
 // A vector of two boxes' edges, in the order of InkBox's fields.
 type EdgePair = [i32; 8]
 
@@ -17,8 +20,7 @@ type EdgePair = [i32; 8]
 const flips: EdgePair = [-1, -1, 0, 0, -1, -1, 0, 0]
 const no_ink = i32.min_value()
 
-// Returns the smallest box that holds all the glyphs, or none if they have no ink. A glyph with
-// neither width nor height is left out, since that's how a shaper reports a space.
+// Returns the smallest box that holds every glyph that isn't blank, or none if they all are.
 pub simd fn bounds(glyphs: [InkBox]) -> InkBox? {
   // Most lines are short, so taking two boxes at a time beats transposing eight.
   var extremes: EdgePair = [no_ink; 8]
