@@ -1,0 +1,57 @@
+// Fits one language's text into one component, on a baseline that has already been chosen.
+
+import ./units { FontSize, Pixels, Reach }
+
+// How to set a line of text. The baseline is measured down from the top of the line box.
+pub data Setting { font_size: FontSize, baseline: Pixels, line_height: Pixels }
+  where baseline <= line_height
+
+// A part of the interface, such as a button.
+pub data Component {
+  name: Text,
+  design: Setting,  // What the designer chose, usually for English.
+  min_font_size: FontSize,
+  max_line_height: Pixels,
+  max_width: Pixels? = none,
+} where min_font_size <= design.font_size and design.line_height <= max_line_height
+
+// A component, with the reach of all that it shows in one language.
+pub data Cell { component: Component, reach: Reach }
+
+pub spec fn Component.allows(self, setting: Setting) -> Bool {
+  @min_font_size <= setting.font_size <= @design.font_size
+    and @design.line_height <= setting.line_height <= @max_line_height
+}
+
+// Whether a setting keeps to the component's limits, and clips nothing.
+pub spec fn Cell.accepts(self, setting: Setting) -> Bool {
+  @component.allows(setting)
+    and @reach.above.is_within(setting.baseline, setting.font_size)
+    and @reach.below.is_within(setting.line_height - setting.baseline, setting.font_size)
+    and if @component.max_width is some(room) { @reach.width.is_within(room, setting.font_size) }
+}
+
+// Returns the setting on this baseline that has the largest text, and then the shortest line.
+pub fn Cell.setting_on(self, baseline: Pixels) -> Setting? {
+  claim if result is some(setting) { setting.baseline == baseline and @accepts(setting) }
+  claim every other: Setting {
+    if other.baseline == baseline and @accepts(other) {
+      result is some(setting) and setting.font_size >= other.font_size
+    }
+  }
+
+  design = @component.design
+  room_below = try Pixels.of(@component.max_line_height - baseline)
+  var font_size = min(
+    @reach.above.largest_size(baseline, design.font_size),
+    @reach.below.largest_size(room_below, design.font_size),
+  )
+
+  if @component.max_width is some(room) {
+    font_size = min(font_size, @reach.width.largest_size(room, design.font_size))
+  }
+
+  if font_size < @component.min_font_size { return none }
+  line_height = max(design.line_height, baseline + @reach.below.pixels(font_size))
+  Setting { font_size, baseline, line_height }
+}
