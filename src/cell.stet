@@ -31,8 +31,21 @@ pub spec fn Cell.accepts(self, setting: Setting) -> Bool {
     and if @component.max_width is some(room) { @reach.width.is_within(room, setting.font_size) }
 }
 
+// Whether the smallest text fits the tallest line on this baseline.
+pub spec fn Cell.can_use(self, baseline: Int) -> Bool {
+  size = @component.min_font_size
+  @reach.above.is_within(baseline, size)
+    and @reach.below.is_within(@component.max_line_height - baseline, size)
+    and if @component.max_width is some(room) { @reach.width.is_within(room, size) }
+}
+
+pub proof fn smaller_text_fits_too(cell: Cell, setting: Setting) {
+  claim if cell.accepts(setting) { cell.can_use(setting.baseline) }
+}
+
 // Returns the setting on this baseline that has the largest text, and then the shortest line.
 pub fn Cell.setting_on(self, baseline: Pixels) -> Setting? {
+  claim (result is not none) == @can_use(baseline)
   claim if result is some(setting) { setting.baseline == baseline and @accepts(setting) }
   claim every other: Setting {
     if other.baseline == baseline and @accepts(other) {

@@ -2,10 +2,13 @@
 
 import ./ink { InkBox }
 
-pub type Pixels = Int where 0 <= it <= 65_535
+// Sixteen bits of pixels keep every product of pixels and font units inside an Int.
+pub const max_pixels = 65_535
+
+pub type Pixels = Int where 0 <= it <= max_pixels
 
 // The size of the em, in pixels.
-pub type FontSize = Int where 1 <= it <= 65_535
+pub type FontSize = Int where 1 <= it <= max_pixels
 
 // A font's header stores this in 16 bits.
 pub type UnitsPerEm = Int where 1 <= it <= 65_535
