@@ -3,9 +3,69 @@
 
 pub module
 
+import ./src/cell
 import ./src/ink
+import ./src/translation { Translation }
+import ./src/units
 
+pub type Pixels = units.Pixels
+pub type FontSize = units.FontSize
+pub type UnitsPerEm = units.UnitsPerEm
 pub type InkBox = ink.InkBox
+pub type Setting = cell.Setting
+pub type Component = cell.Component
+pub type Slot = translation.Slot
+pub type Overflows = translation.Overflows
+
+// The catalog has no such language, or no such component.
+pub data UnknownSlot { slot: Slot }
+
+UnknownSlot is Shown {
+  fn text(self) -> Text { "the catalog has no {@slot.component} in {@slot.language}" }
+}
+
+// A language or a component's name was listed twice.
+pub data DuplicateSlot { slot: Slot }
+
+DuplicateSlot is Shown {
+  fn text(self) -> Text { "{@slot.component} in {@slot.language} is listed twice" }
+}
+
+// The measurements of a portal's text, with a slot for each language in each component.
+pub type Catalog { translations: List<Translation> = [], indexes: Map<Slot, Size> = Map() }
 
 // Returns the smallest box that holds all the glyphs, or none if they're all blank.
 pub fn ink_bounds(glyphs: [InkBox]) -> InkBox? { ink.bounds(glyphs) }
+
+pub fn Catalog.new(languages: [Str], components: [Component]) -> Catalog fails DuplicateSlot {
+  var catalog = Catalog {}
+  for component in components {
+    for language in languages {
+      added = Translation(language, component)
+      if catalog.indexes.has(added.slot) { fail DuplicateSlot { slot: added.slot } }
+      catalog.indexes[added.slot] = catalog.translations.size
+      catalog.translations.push(added)
+    }
+  }
+
+  catalog
+}
+
+// Adds a line of positioned glyphs, which are measured in a font of `units_per_em`.
+pub fn Catalog.add_line(edit self, slot: Slot, units_per_em: UnitsPerEm, glyphs: [InkBox])
+    fails UnknownSlot {
+  @translations[@index_of(slot)].add_line(units_per_em, glyphs)
+}
+
+// Returns the bounds of all the slot's ink, with an entry for each units_per_em that its lines use.
+pub fn Catalog.ink_bounds(self, slot: Slot) -> Map<UnitsPerEm, InkBox> fails UnknownSlot {
+  @translations[@index_of(slot)].ink_bounds()
+}
+
+// For each candidate, counts the slot's lines and glyphs that it would clip at the top or bottom.
+pub fn Catalog.count_overflows(self, slot: Slot, candidates: [Setting]) -> List<Overflows>
+    fails UnknownSlot {
+  @translations[@index_of(slot)].count_overflows(candidates)
+}
+
+fn Catalog.index_of(self, slot: Slot) -> Size { @indexes.get(slot) else fail UnknownSlot { slot } }

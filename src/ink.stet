@@ -12,6 +12,15 @@ pub fn InkBox.from_edges(left: i32, bottom: i32, right: i32, top: i32) -> InkBox
 // A shaper reports a space as a box with neither width nor height.
 pub inline fn InkBox.is_blank(self) -> Bool { (@left == @right) & (@bottom == @top) }
 
+pub fn InkBox.union(self, other: InkBox) -> InkBox {
+  InkBox {
+    left: min(@left, other.left),
+    bottom: min(@bottom, other.bottom),
+    right: max(@right, other.right),
+    top: max(@top, other.top),
+  }
+}
+
 // A vector of two boxes' edges, in the order of InkBox's fields.
 type EdgePair = [i32; 8]
 

@@ -1,0 +1,68 @@
+// Holds the measurements of all the lines that one component shows in one language.
+
+import ./cell { Component, Setting }
+import ./ink { InkBox }
+import ./spans { Room, Spans }
+import ./units { UnitsPerEm }
+
+// Names one language in one component.
+pub data Slot { language: Text, component: Text }
+
+pub fn Slot.new(language: Str, component: Str) -> Slot { Slot { language, component } }
+
+// How many lines and glyphs would cross the top or the bottom of the line box.
+pub data Overflows { lines: Int, glyphs: Int }
+
+// The ink of the lines that are measured in the same font units.
+type FontInk { bounds: InkBox, lines: Spans = Spans.new(), glyphs: Spans = Spans.new() }
+
+pub type Translation {
+  pub readonly slot: Slot,
+  pub readonly component: Component,
+  fonts: Map<UnitsPerEm, FontInk> = Map(),
+}
+
+pub fn Translation.new(language: Str, take component: Component) -> Translation {
+  Translation { slot: Slot(language, component.name), component }
+}
+
+pub fn Translation.add_line(edit self, units_per_em: UnitsPerEm, glyphs: [InkBox]) {
+  bounds = ink.bounds(glyphs) else return  // A blank line needs no room.
+
+  edit font = @fonts.get_or_insert_by(units_per_em, () => FontInk { bounds })
+  font.bounds = font.bounds.union(bounds)
+  font.lines.add([bounds], bounds)
+  font.glyphs.add(glyphs, bounds)
+}
+
+pub fn Translation.ink_bounds(self) -> Map<UnitsPerEm, InkBox> {
+  Map.of_pairs(@fonts.map((units_per_em, font) => (units_per_em, font.bounds)))
+}
+
+pub fn Translation.count_overflows(self, candidates: [Setting]) -> List<Overflows> {
+  var totals = List.filled(candidates.size, Overflows { lines: 0, glyphs: 0 })
+  for units_per_em, font in @fonts {
+    rooms = candidates.map(candidate => room_of(candidate, units_per_em))
+    for index, count in font.lines.count_overflows(rooms) { totals[index].lines += count }
+    for index, count in font.glyphs.count_overflows(rooms) { totals[index].glyphs += count }
+  }
+
+  totals
+}
+
+// Edges are whole numbers, so rounding the room down doesn't change which of them are inside it.
+fn room_of(setting: Setting, units_per_em: UnitsPerEm) -> Room {
+  claim every edge: Int {
+    (edge <= result.above) == (edge * setting.font_size <= setting.baseline * units_per_em)
+  }
+
+  claim every edge: Int {
+    (edge <= result.below)
+      == (edge * setting.font_size <= (setting.line_height - setting.baseline) * units_per_em)
+  }
+
+  Room {
+    above: setting.baseline * units_per_em / setting.font_size,
+    below: (setting.line_height - setting.baseline) * units_per_em / setting.font_size,
+  }
+}
