@@ -3,6 +3,8 @@
 
 pub module
 
+import graph { UnionFind }
+import ./src/advice
 import ./src/cell
 import ./src/ink
 import ./src/translation { Translation }
@@ -16,6 +18,8 @@ pub type Setting = cell.Setting
 pub type Component = cell.Component
 pub type Slot = translation.Slot
 pub type Overflows = translation.Overflows
+pub type Verdict = advice.Verdict
+pub type Limits = advice.Limits
 
 // The catalog has no such language, or no such component.
 pub data UnknownSlot { slot: Slot }
@@ -32,7 +36,11 @@ DuplicateSlot is Shown {
 }
 
 // The measurements of a portal's text, with a slot for each language in each component.
-pub type Catalog { translations: List<Translation> = [], indexes: Map<Slot, Size> = Map() }
+pub type Catalog {
+  translations: List<Translation> = [],
+  indexes: Map<Slot, Size> = Map(),
+  rows: UnionFind = UnionFind.new(),
+}
 
 // Returns the smallest box that holds all the glyphs, or none if they're all blank.
 pub fn ink_bounds(glyphs: [InkBox]) -> InkBox? { ink.bounds(glyphs) }
@@ -66,6 +74,27 @@ pub fn Catalog.ink_bounds(self, slot: Slot) -> Map<UnitsPerEm, InkBox> fails Unk
 pub fn Catalog.count_overflows(self, slot: Slot, candidates: [Setting]) -> List<Overflows>
     fails UnknownSlot {
   @translations[@index_of(slot)].count_overflows(candidates)
+}
+
+// Gives these slots one baseline. Rows that have a slot in common become one row.
+pub fn Catalog.share_row(edit self, slots: [Slot]) fails UnknownSlot {
+  members = slots.map(slot => @index_of(slot))
+  for member in members { _ = @rows.union(members[0], member) }
+}
+
+// Returns a verdict for every language in every component.
+pub fn Catalog.recommend(self) -> Map<Slot, Verdict> {
+  var rows = Map<Size, List<read Translation>>()
+  for index, row in @rows.labels(@translations.size) {
+    rows.get_or_insert(row, []).push(@translations[index])
+  }
+
+  var plan = Map<Slot, Verdict>()
+  for _, members in rows {
+    for index, verdict in advice.verdicts(members) { plan[members[index].slot] = verdict }
+  }
+
+  plan
 }
 
 fn Catalog.index_of(self, slot: Slot) -> Size { @indexes.get(slot) else fail UnknownSlot { slot } }

@@ -57,3 +57,55 @@ test "languages can come from a list that's made at run time" {
   languages: List<Text> = ["en", "hi"]
   expect Catalog(languages, [button]).ink_bounds(hindi).is_empty()
 }
+
+fn verdict_of(catalog: Catalog, slot: Slot) -> Verdict {
+  catalog.recommend().get(slot) else panic("every slot has a verdict")
+}
+
+fn fits(font_size: FontSize, baseline: Pixels, line_height: Pixels) -> Verdict {
+  :fits(Setting { font_size, baseline, line_height })
+}
+
+test "every slot gets a setting, and one with no ink keeps its design" {
+  expect portal().recommend().values() == List.filled(6, Verdict.fits(design))
+  expect Catalog([], [button]).recommend().is_empty()
+}
+
+test "each language gets its own spacing until it shares a row" {
+  var catalog = portal()
+  catalog.add_line(english, 2048, [glyph(-430, 1500)])
+  catalog.add_line(hindi, 1000, [glyph(-300, 1100)])
+  expect verdict_of(catalog, english) == fits(16, 14, 20)
+  expect verdict_of(catalog, hindi) == fits(16, 18, 23)
+
+  catalog.share_row([english, hindi])
+  expect verdict_of(catalog, english) == fits(16, 18, 22)
+  expect verdict_of(catalog, hindi) == fits(16, 18, 23)
+}
+
+test "rows that overlap have one baseline, even across components" {
+  var catalog = portal()
+  catalog.share_row([hindi, english])
+  catalog.share_row([Slot("te", "label"), english])
+  catalog.add_line(hindi, 1000, [glyph(0, 1100)])
+  expect verdict_of(catalog, Slot("te", "label")) == fits(16, 18, 20)
+  expect verdict_of(catalog, telugu) == fits(16, 14, 20)
+}
+
+test "a row with a misspelled slot joins nothing" {
+  var catalog = portal()
+  catalog.add_line(hindi, 1000, [glyph(0, 1100)])
+  expect catalog.share_row([hindi, english, Slot("xx", "button")]) fails UnknownSlot { .. }
+  catalog.share_row([])
+  expect verdict_of(catalog, english) == fits(16, 14, 20)
+}
+
+test "a row that can't fit says what it needs, and leaves other rows alone" {
+  var catalog = portal()
+  catalog.add_line(hindi, 1000, [glyph(0, 1200)])
+  catalog.add_line(telugu, 1000, [glyph(-900, 700)])
+  catalog.share_row([hindi, telugu])
+  expect verdict_of(catalog, hindi) == :needs(Limits { line_height: 15, width: 6 })
+  expect verdict_of(catalog, telugu) == :needs(Limits { line_height: 26, width: 6 })
+  expect verdict_of(catalog, english) == fits(16, 14, 20)
+}

@@ -1,9 +1,10 @@
 // Holds the measurements of all the lines that one component shows in one language.
 
-import ./cell { Component, Setting }
+import ./cell { Cell, Component, Setting }
 import ./ink { InkBox }
+import ./line { Line }
 import ./spans { Room, Spans }
-import ./units { UnitsPerEm }
+import ./units { Reach, UnitsPerEm }
 
 // Names one language in one component.
 pub data Slot { language: Text, component: Text }
@@ -19,8 +20,11 @@ type FontInk { bounds: InkBox, lines: Spans = Spans.new(), glyphs: Spans = Spans
 pub type Translation {
   pub readonly slot: Slot,
   pub readonly component: Component,
+  pub readonly lines: List<Line> = [],
+  reach: Reach = Reach {},
   fonts: Map<UnitsPerEm, FontInk> = Map(),
 }
+  claim every line in @lines { @reach.covers(line.reach()) }
 
 pub fn Translation.new(language: Str, take component: Component) -> Translation {
   Translation { slot: Slot(language, component.name), component }
@@ -28,11 +32,26 @@ pub fn Translation.new(language: Str, take component: Component) -> Translation 
 
 pub fn Translation.add_line(edit self, units_per_em: UnitsPerEm, glyphs: [InkBox]) {
   bounds = ink.bounds(glyphs) else return  // A blank line needs no room.
+  line = Line { bounds, units_per_em }
+  @reach = @reach.union(line.reach())
+  @lines.push(line)
 
   edit font = @fonts.get_or_insert_by(units_per_em, () => FontInk { bounds })
   font.bounds = font.bounds.union(bounds)
   font.lines.add([bounds], bounds)
   font.glyphs.add(glyphs, bounds)
+}
+
+pub fn Translation.cell(self) -> Cell { Cell { component: @component, reach: @reach } }
+
+// Whether a setting keeps to the component's limits, and shows all of every line.
+pub spec fn Translation.is_safe(self, setting: Setting) -> Bool {
+  @component.allows(setting)
+    and every line in @lines { line.is_inside(setting, @component.max_width) }
+}
+
+pub proof fn accepted_is_safe(translation: Translation, setting: Setting) {
+  claim if translation.cell().accepts(setting) { translation.is_safe(setting) }
 }
 
 pub fn Translation.ink_bounds(self) -> Map<UnitsPerEm, InkBox> {

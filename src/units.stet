@@ -40,6 +40,10 @@ pub fn Length.largest_size(self, room: Pixels, limit: FontSize) -> Int {
   if @units == 0 { limit } else { min(limit, room * @units_per_em / @units) }
 }
 
+pub spec fn Length.covers(self, other: Length) -> Bool {
+  @units * other.units_per_em >= other.units * @units_per_em
+}
+
 fn longer(a: Length, b: Length) -> Length {
   if a.units * b.units_per_em >= b.units * a.units_per_em { a } else { b }
 }
@@ -57,7 +61,16 @@ pub fn Reach.of_line(bounds: InkBox, units_per_em: UnitsPerEm) -> Reach {
   }
 }
 
+pub spec fn Reach.covers(self, other: Reach) -> Bool {
+  @above.covers(other.above) and @below.covers(other.below) and @width.covers(other.width)
+}
+
 pub fn Reach.union(self, other: Reach) -> Reach {
+  claim result.covers(other)
+  claim every smaller: Reach {
+    if @covers(smaller) { result.covers(smaller) }
+  }
+
   Reach {
     above: longer(@above, other.above),
     below: longer(@below, other.below),
