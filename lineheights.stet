@@ -7,6 +7,7 @@ import graph { UnionFind }
 import ./src/advice
 import ./src/cell
 import ./src/ink
+import ./src/line
 import ./src/translation { Translation }
 import ./src/units
 
@@ -18,8 +19,11 @@ pub type Setting = cell.Setting
 pub type Component = cell.Component
 pub type Slot = translation.Slot
 pub type Overflows = translation.Overflows
+pub type Advice = advice.Advice
 pub type Verdict = advice.Verdict
 pub type Limits = advice.Limits
+pub type Culprit = advice.Culprit
+pub type Excess = line.Excess
 
 // The catalog has no such language, or no such component.
 pub data UnknownSlot { slot: Slot }
@@ -59,10 +63,11 @@ pub fn Catalog.new(languages: [Str], components: [Component]) -> Catalog fails D
   catalog
 }
 
-// Adds a line of positioned glyphs, which are measured in a font of `units_per_em`.
-pub fn Catalog.add_line(edit self, slot: Slot, units_per_em: UnitsPerEm, glyphs: [InkBox])
+// Adds a line of positioned glyphs, which are measured in a font of `units_per_em`. The key names
+// the string in a list of culprits. If a string wraps, add each of its lines under the same key.
+pub fn Catalog.add_line(edit self, slot: Slot, key: Str, units_per_em: UnitsPerEm, glyphs: [InkBox])
     fails UnknownSlot {
-  @translations[@index_of(slot)].add_line(units_per_em, glyphs)
+  @translations[@index_of(slot)].add_line(key, units_per_em, glyphs)
 }
 
 // Returns the bounds of all the slot's ink, with an entry for each units_per_em that its lines use.
@@ -82,16 +87,16 @@ pub fn Catalog.share_row(edit self, slots: [Slot]) fails UnknownSlot {
   for member in members { _ = @rows.union(members[0], member) }
 }
 
-// Returns a verdict for every language in every component.
-pub fn Catalog.recommend(self) -> Map<Slot, Verdict> {
+// Returns advice for every language in every component.
+pub fn Catalog.recommend(self) -> Map<Slot, Advice> {
   var rows = Map<Size, List<read Translation>>()
   for index, row in @rows.labels(@translations.size) {
     rows.get_or_insert(row, []).push(@translations[index])
   }
 
-  var plan = Map<Slot, Verdict>()
+  var plan = Map<Slot, Advice>()
   for _, members in rows {
-    for index, verdict in advice.verdicts(members) { plan[members[index].slot] = verdict }
+    for index, answer in advice.for_row(members) { plan[members[index].slot] = answer }
   }
 
   plan

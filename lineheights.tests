@@ -19,10 +19,10 @@ fn glyph(bottom: i32, top: i32) -> InkBox { InkBox { left: 0, bottom, right: 500
 
 test "a slot's bounds cover all its lines, in each font's own units" {
   var catalog = portal()
-  catalog.add_line(hindi, 1000, [glyph(0, 640), glyph(640, 950)])
-  catalog.add_line(hindi, 1000, [glyph(-280, 0)])
-  catalog.add_line(hindi, 2048, [glyph(-20, 1460)])
-  catalog.add_line(english, 2048, [])
+  catalog.add_line(hindi, "save", 1000, [glyph(0, 640), glyph(640, 950)])
+  catalog.add_line(hindi, "save", 1000, [glyph(-280, 0)])
+  catalog.add_line(hindi, "save", 2048, [glyph(-20, 1460)])
+  catalog.add_line(english, "save", 2048, [])
   expect catalog.ink_bounds(hindi).keys() == [1000, 2048]
   expect catalog.ink_bounds(hindi).values() == [glyph(-280, 950), glyph(-20, 1460)]
   expect catalog.ink_bounds(english).is_empty()
@@ -30,9 +30,9 @@ test "a slot's bounds cover all its lines, in each font's own units" {
 
 test "overflows are counted by line and by glyph, across fonts" {
   var catalog = portal()
-  catalog.add_line(hindi, 1000, [glyph(0, 876), glyph(-376, 0), glyph(-375, 875)])
-  catalog.add_line(hindi, 2048, [glyph(0, 1792)])
-  catalog.add_line(hindi, 2048, [glyph(0, 1793)])
+  catalog.add_line(hindi, "save", 1000, [glyph(0, 876), glyph(-376, 0), glyph(-375, 875)])
+  catalog.add_line(hindi, "save", 2048, [glyph(0, 1792)])
+  catalog.add_line(hindi, "save", 2048, [glyph(0, 1793)])
   lowered = Setting { ..design, baseline: 15 }
   taller = Setting { ..lowered, line_height: 22 }
   counts = catalog.count_overflows(hindi, [design, lowered, taller])
@@ -43,7 +43,7 @@ test "overflows are counted by line and by glyph, across fonts" {
 test "a misspelled slot is refused" {
   var catalog = portal()
   slot = each(Slot("hin", "button"), Slot("hi", "buton"))
-  expect catalog.add_line(slot, 1000, [glyph(0, 700)]) fails UnknownSlot { .. }
+  expect catalog.add_line(slot, "save", 1000, [glyph(0, 700)]) fails UnknownSlot { .. }
   expect catalog.ink_bounds(slot) fails UnknownSlot { .. }
   expect catalog.count_overflows(slot, [design]) fails UnknownSlot { .. }
 }
@@ -59,7 +59,7 @@ test "languages can come from a list that's made at run time" {
 }
 
 fn verdict_of(catalog: Catalog, slot: Slot) -> Verdict {
-  catalog.recommend().get(slot) else panic("every slot has a verdict")
+  catalog.recommend().get(slot)?.verdict else panic("every slot has a verdict")
 }
 
 fn fits(font_size: FontSize, baseline: Pixels, line_height: Pixels) -> Verdict {
@@ -67,14 +67,15 @@ fn fits(font_size: FontSize, baseline: Pixels, line_height: Pixels) -> Verdict {
 }
 
 test "every slot gets a setting, and one with no ink keeps its design" {
-  expect portal().recommend().values() == List.filled(6, Verdict.fits(design))
+  verdicts = portal().recommend().map((_, answer) => answer.verdict)
+  expect verdicts == List.filled(6, Verdict.fits(design))
   expect Catalog([], [button]).recommend().is_empty()
 }
 
 test "each language gets its own spacing until it shares a row" {
   var catalog = portal()
-  catalog.add_line(english, 2048, [glyph(-430, 1500)])
-  catalog.add_line(hindi, 1000, [glyph(-300, 1100)])
+  catalog.add_line(english, "save", 2048, [glyph(-430, 1500)])
+  catalog.add_line(hindi, "save", 1000, [glyph(-300, 1100)])
   expect verdict_of(catalog, english) == fits(16, 14, 20)
   expect verdict_of(catalog, hindi) == fits(16, 18, 23)
 
@@ -87,14 +88,14 @@ test "rows that overlap have one baseline, even across components" {
   var catalog = portal()
   catalog.share_row([hindi, english])
   catalog.share_row([Slot("te", "label"), english])
-  catalog.add_line(hindi, 1000, [glyph(0, 1100)])
+  catalog.add_line(hindi, "save", 1000, [glyph(0, 1100)])
   expect verdict_of(catalog, Slot("te", "label")) == fits(16, 18, 20)
   expect verdict_of(catalog, telugu) == fits(16, 14, 20)
 }
 
 test "a row with a misspelled slot joins nothing" {
   var catalog = portal()
-  catalog.add_line(hindi, 1000, [glyph(0, 1100)])
+  catalog.add_line(hindi, "save", 1000, [glyph(0, 1100)])
   expect catalog.share_row([hindi, english, Slot("xx", "button")]) fails UnknownSlot { .. }
   catalog.share_row([])
   expect verdict_of(catalog, english) == fits(16, 14, 20)
@@ -102,10 +103,55 @@ test "a row with a misspelled slot joins nothing" {
 
 test "a row that can't fit says what it needs, and leaves other rows alone" {
   var catalog = portal()
-  catalog.add_line(hindi, 1000, [glyph(0, 1200)])
-  catalog.add_line(telugu, 1000, [glyph(-900, 700)])
+  catalog.add_line(hindi, "save", 1000, [glyph(0, 1200)])
+  catalog.add_line(telugu, "save", 1000, [glyph(-900, 700)])
   catalog.share_row([hindi, telugu])
   expect verdict_of(catalog, hindi) == :needs(Limits { line_height: 15, width: 6 })
   expect verdict_of(catalog, telugu) == :needs(Limits { line_height: 26, width: 6 })
   expect verdict_of(catalog, english) == fits(16, 14, 20)
+}
+
+// Returns each culprit's name, and its excess above, below and across.
+fn culprits_of(catalog: Catalog, slot: Slot) -> List<Text> {
+  plan = catalog.recommend()
+  answer = plan.get(slot) else panic("every slot has advice")
+  answer.culprits.map(culprit => {
+    excess = culprit.excess
+    "{culprit.slot.language} {culprit.key} {excess.above} {excess.below} {excess.width}"
+  })
+}
+
+test "the strings that the design clips are named, worst first" {
+  var catalog = portal()
+  catalog.add_line(hindi, "touching", 1000, [glyph(-375, 875)])
+  catalog.add_line(hindi, "tall", 1000, [glyph(0, 876)])
+  catalog.add_line(hindi, "deep", 1000, [glyph(-560, 0)])
+  catalog.add_line(hindi, "wide", 1000, [InkBox { left: -100, bottom: 0, right: 10_000, top: 9 }])
+  catalog.add_line(hindi, "tied", 1000, [glyph(0, 876)])
+  expect culprits_of(catalog, hindi)
+    == ["hi deep 0 3 0", "hi wide 0 0 2", "hi tall 1 0 0", "hi tied 1 0 0"]
+  expect culprits_of(catalog, english).is_empty()
+}
+
+test "a slot is told which of its neighbors' strings moved it" {
+  var catalog = portal()
+  catalog.add_line(hindi, "tall", 1000, [glyph(0, 1100)])
+  catalog.share_row([english, hindi])
+  expect culprits_of(catalog, english) == ["hi tall 4 0 0"]
+}
+
+test "a string that wraps is named once" {
+  var catalog = portal()
+  catalog.add_line(telugu, "terms", 1000, [glyph(0, 1000)])
+  catalog.add_line(telugu, "terms", 1000, [glyph(-560, 0)])
+  expect culprits_of(catalog, telugu) == ["te terms 2 3 0"]
+}
+
+test "a glyph as large as the coordinates allow is named, and gets no setting" {
+  (low, high) = (i32.min_value(), i32.max_value())
+  var catalog = portal()
+  catalog.add_line(hindi, "huge", 1, [InkBox { left: low, bottom: low, right: high, top: high }])
+  pixels = 12 * ((1 << 32) - 1)
+  expect verdict_of(catalog, hindi) == :needs(Limits { line_height: pixels, width: pixels })
+  expect culprits_of(catalog, hindi) == ["hi huge 34359738338 34359738362 68719476560"]
 }

@@ -1,16 +1,49 @@
 // Works out what to tell the caller about each slot of a row.
 
 import ./cell { Cell, Setting }
+import ./line { Excess }
 import ./row
-import ./translation { Translation, accepted_is_safe }
+import ./translation { Slot, Translation, accepted_is_safe }
+import ./units { Pixels }
 
 // The least max_line_height and max_width, in pixels, that a slot needs for its row to fit.
 pub data Limits { line_height: Int, width: Int }
 
 pub type Verdict = fits(Setting) | needs(Limits)
 
-// Returns a verdict for each member of a row, in order. Either they all fit, or none does.
-pub fn verdicts(members: [read Translation]) -> List<Verdict> {
+// A string that forces extra room, and by how much its component's design would clip it.
+pub data Culprit { slot: Slot, key: Text, excess: Excess }
+
+// The culprits are those of the slot's whole row, worst first, since a string in one language can
+// move the baseline of another.
+pub data Advice { verdict: Verdict, culprits: Frozen<List<Culprit>> }
+
+// Returns advice for each member of a row, in order.
+pub fn for_row(members: [read Translation]) -> List<Advice> {
+  require not members.is_empty()
+
+  baseline = row.design_baseline(members.map(member => member.cell()))
+  var found = members.flat_map(member => culprits_in(member, baseline))
+  found.sort_by_int(culprit => -culprit.excess.total())
+  culprits = Frozen.of(found)
+  verdicts(members).map(verdict => Advice { verdict, culprits })
+}
+
+// A string that wraps has several lines with one key. It's named once, with the worst of each side.
+fn culprits_in(member: Translation, baseline: Pixels) -> List<Culprit> {
+  design = Setting { ..member.component.design, baseline }
+  var excesses = Map<Text, Excess>()
+  for line in member.lines {
+    excess = line.excess(design, member.component.max_width) else continue
+    edit worst = excesses.get_or_insert(line.key, excess)
+    worst = worst.union(excess)
+  }
+
+  excesses.map((key, excess) => Culprit { slot: member.slot, key, excess })
+}
+
+// Either all the members of a row fit, or none does.
+fn verdicts(members: [read Translation]) -> List<Verdict> {
   require not members.is_empty()
   claim result.size == members.size
   claim every i, verdict in result {

@@ -30,9 +30,9 @@ pub fn Translation.new(language: Str, take component: Component) -> Translation 
   Translation { slot: Slot(language, component.name), component }
 }
 
-pub fn Translation.add_line(edit self, units_per_em: UnitsPerEm, glyphs: [InkBox]) {
+pub fn Translation.add_line(edit self, key: Str, units_per_em: UnitsPerEm, glyphs: [InkBox]) {
   bounds = ink.bounds(glyphs) else return  // A blank line needs no room.
-  line = Line { bounds, units_per_em }
+  line = Line { key, bounds, units_per_em }
   @reach = @reach.union(line.reach())
   @lines.push(line)
 
