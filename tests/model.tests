@@ -1,0 +1,250 @@
+// Compares the package with a slow model on small random portals. The model tries every setting on
+// every glyph, and calls none of the package's code.
+
+import lineheights { Advice, Catalog, Component, InkBox, Overflows, Setting, Slot }
+import random { Rng }
+
+const languages: List<Text> = ["en", "hi", "te"]
+
+data Line { slot: Slot, key: Text, units_per_em: Int, glyphs: List<InkBox> }
+data Portal { components: List<Component>, lines: List<Line>, rows: List<List<Slot>> }
+
+fn between(edit rng: Rng, low: Int, high: Int) -> Int { low + rng.below(high - low + 1) }
+
+fn any_component(edit rng: Rng, name: Str) -> Component {
+  font_size = between(edit rng, 3, 9)
+  line_height = font_size + rng.below(4)
+  Component {
+    name,
+    design: Setting { font_size, baseline: between(edit rng, 0, line_height), line_height },
+    min_font_size: between(edit rng, 1, font_size),
+    max_line_height: line_height + rng.below(7),
+    max_width: if rng.below(3) == 0 { between(edit rng, 8, 30) } else { none },
+  }
+}
+
+// Some glyphs are spaces, and some lie wholly above or below the baseline.
+fn any_glyph(edit rng: Rng, em: Int) -> InkBox {
+  left = between(edit rng, -em / 2, 2 * em)
+  bottom = between(edit rng, -em * 2 / 3, em / 2)
+  (width, height) = if rng.below(5) == 0 { (0, 0) } else { (rng.below(em), rng.below(em)) }
+  InkBox {
+    left: i32(left),
+    bottom: i32(bottom),
+    right: i32(left + width),
+    top: i32(bottom + height),
+  }
+}
+
+fn any_portal(seed: u32) -> Portal {
+  var rng = random.new(seed)
+  components: List<Component> = [any_component(edit rng, "button"), any_component(edit rng, "tab")]
+  var portal = Portal { components, lines: [], rows: [] }
+  slots = portal.slots()
+  for number in 0..rng.below(14) {
+    // A tiny em makes ties common, and a huge one takes edges past 16 bits.
+    units_per_em = [4, 1000, 2048, 65_535][rng.below(4)]
+    glyphs = List.filled_by(rng.below(5), _ => any_glyph(edit rng, units_per_em))
+    portal.lines.push(Line {
+      slot: slots[rng.below(slots.size)],
+      key: "{number}",
+      units_per_em,
+      glyphs,
+    })
+  }
+
+  for _ in 0..rng.below(4) {
+    portal.rows.push(List.filled_by(rng.below(4), _ => slots[rng.below(slots.size)]))
+  }
+
+  portal
+}
+
+fn Portal.catalog(self) -> Catalog {
+  var catalog = Catalog(languages, @components)
+  for line in @lines {
+    catalog.add_line(line.slot, line.key, line.units_per_em, line.glyphs)
+  }
+
+  for row in @rows { catalog.share_row(row) }
+  catalog
+}
+
+fn Portal.slots(self) -> List<Slot> {
+  @components.flat_map(part => languages.map(language => Slot { language, component: part.name }))
+}
+
+fn Portal.component(self, slot: Slot) -> Component {
+  @components.first_where(part => part.name == slot.component) else panic("a slot has a component")
+}
+
+// Returns the slots that are joined to this one by any chain of rows.
+fn Portal.row_of(self, slot: Slot) -> List<Slot> {
+  var joined = Set.of([slot])
+  for _ in @rows {
+    for row in @rows {
+      if row.any(member => joined.has(member)) { joined.extend(row) }
+    }
+  }
+
+  joined.keys()
+}
+
+fn Line.inked(self) -> List<InkBox> {
+  @glyphs.filter(glyph => glyph.left < glyph.right or glyph.bottom < glyph.top)
+}
+
+// Positions are measured down from the top of the line box, in pixels times units_per_em.
+fn Line.overflowing_glyphs(self, setting: Setting) -> Int {
+  baseline = setting.baseline * @units_per_em
+  @inked().count(glyph => {
+    baseline - glyph.top * setting.font_size < 0
+      or baseline - glyph.bottom * setting.font_size > setting.line_height * @units_per_em
+  })
+}
+
+fn Portal.clips(self, line: Line, setting: Setting) -> Bool {
+  if line.overflowing_glyphs(setting) > 0 { return true }
+  max_width = @component(line.slot).max_width else return false
+  var xs: List<Int> = [0]
+  for glyph in line.inked() { xs.extend([Int(glyph.left), Int(glyph.right)]) }
+  xs.any(a => xs.any(b => (a - b) * setting.font_size > max_width * line.units_per_em))
+}
+
+// Returns the safe setting on a baseline that has the largest text, and then the shortest line.
+fn Portal.best_on(self, slot: Slot, baseline: Int) -> Setting? {
+  part = @component(slot)
+  for font_size in reverse part.min_font_size..=part.design.font_size {
+    for line_height in max(baseline, part.design.line_height)..=part.max_line_height {
+      setting = Setting { font_size, baseline, line_height }
+      if not @lines.any(line => line.slot == slot and @clips(line, setting)) { return setting }
+    }
+  }
+
+  none
+}
+
+// Returns a row's settings on each baseline that all of its slots can use.
+fn Portal.solutions(self, row: [Slot]) -> List<List<Setting>> {
+  List
+    .filled_by(@component(row[0]).max_line_height + 1, baseline => {
+      row.filter_map(slot => @best_on(slot, baseline))
+    })
+    .filter(settings => settings.size == row.size)
+}
+
+fn Portal.design_baseline(self, row: [Slot]) -> Int {
+  row.map(slot => @component(slot).design.baseline).sorted()[0]
+}
+
+// The order of preference that README.md gives.
+fn Portal.rank(self, row: [Slot], settings: [Setting]) -> (List<Int>, Int, Int) {
+  losses =
+    List.filled_by(row.size, i => @component(row[i]).design.font_size - settings[i].font_size)
+  shift = (settings[0].baseline - @design_baseline(row)).abs()
+  (losses.sorted().reversed(), settings.sum(setting => setting.line_height), shift)
+}
+
+fn advice_for(plan: Map<Slot, Advice>, slot: Slot) -> Advice {
+  plan.get(slot) else panic("every slot has advice")
+}
+
+fn setting_for(plan: Map<Slot, Advice>, slot: Slot) -> Setting? {
+  if advice_for(plan, slot).verdict is :fits(setting) { setting } else { none }
+}
+
+test "no glyph is clipped, no text is too small, and no row is ragged" (seed: u32) {
+  portal = any_portal(seed)
+  plan = portal.catalog().recommend()
+  for line in portal.lines {
+    setting = setting_for(plan, line.slot) else continue
+    expect not portal.clips(line, setting)
+    expect setting.font_size >= portal.component(line.slot).min_font_size
+  }
+
+  for row in portal.rows {
+    baselines = row.map(slot => setting_for(plan, slot)?.baseline)
+    expect baselines.all(baseline => baseline == baselines[0])
+  }
+}
+
+test "each slot gets the best setting that there is" (seed: u32) {
+  portal = any_portal(seed)
+  plan = portal.catalog().recommend()
+  for slot in portal.slots() {
+    row = portal.row_of(slot)
+    solutions = portal.solutions(row).sorted_by(settings => portal.rank(row, settings))
+    expect setting_for(plan, slot) == solutions.first().map(settings => settings[0])
+  }
+}
+
+test "the culprits are exactly the strings that the design clips" (seed: u32) {
+  portal = any_portal(seed)
+  plan = portal.catalog().recommend()
+  for slot in portal.slots() {
+    row = portal.row_of(slot)
+    baseline = portal.design_baseline(row)
+    clipped = portal.lines.filter(line => {
+      row.has(line.slot)
+        and portal.clips(line, Setting { ..portal.component(line.slot).design, baseline })
+    })
+
+    named = advice_for(plan, slot).culprits.map(culprit => culprit.key)
+    expect named.sorted() == clipped.map(line => line.key).sorted()
+
+    keeps_design = row.all(member => {
+      setting_for(plan, member) == Setting { ..portal.component(member).design, baseline }
+    })
+
+    expect keeps_design == named.is_empty()
+  }
+}
+
+test "everything fits once the limits are raised to what's needed" (seed: u32) {
+  var portal = any_portal(seed)
+  for slot, advice in portal.catalog().recommend() {
+    :needs(limits) = advice.verdict else continue
+    for edit part in portal.components {
+      if part.name != slot.component { continue }
+      part.max_line_height = max(part.max_line_height, limits.line_height)
+      if part.max_width is some(width) { part.max_width = max(width, limits.width) }
+    }
+  }
+
+  expect portal.catalog().recommend().all((_, advice) => advice.verdict is :fits(_))
+}
+
+test "overflow counts match a plain scan" (seed: u32, extreme: Setting) {
+  portal = any_portal(seed)
+  catalog = portal.catalog()
+  candidates = portal.components.map(part => part.design) + [extreme]
+  for slot in portal.slots() {
+    lines = portal.lines.filter(line => line.slot == slot)
+    expected = candidates.map(candidate => {
+      counts = lines.map(line => line.overflowing_glyphs(candidate))
+      Overflows { lines: counts.count(count => count > 0), glyphs: counts.sum() }
+    })
+
+    expect catalog.count_overflows(slot, candidates) == expected
+  }
+}
+
+test "a slot's bounds match a plain scan" (seed: u32) {
+  portal = any_portal(seed)
+  catalog = portal.catalog()
+  for slot in portal.slots() {
+    var expected = Map<Int, InkBox>()
+    for line in portal.lines.filter(line => line.slot == slot) {
+      for glyph in line.inked() {
+        edit bounds = expected.get_or_insert(line.units_per_em, glyph)
+        if glyph.left < bounds.left { bounds.left = glyph.left }
+        if glyph.bottom < bounds.bottom { bounds.bottom = glyph.bottom }
+        if glyph.right > bounds.right { bounds.right = glyph.right }
+        if glyph.top > bounds.top { bounds.top = glyph.top }
+      }
+    }
+
+    found = catalog.ink_bounds(slot)
+    expect found.size == expected.size and found.all((em, bounds) => expected.get(em) == bounds)
+  }
+}
