@@ -17,6 +17,8 @@ fn portal() -> Catalog { Catalog(["en", "hi", "te"], [button, label]) }
 
 fn glyph(bottom: i32, top: i32) -> InkBox { InkBox { left: 0, bottom, right: 500, top } }
 
+expect ink_bounds([glyph(0, 640), glyph(-280, -30)]) == glyph(-280, 640)
+
 test "a slot's bounds cover all its lines, in each font's own units" {
   var catalog = portal()
   catalog.add_line(hindi, "save", 1000, [glyph(0, 640), glyph(640, 950)])
@@ -51,6 +53,11 @@ test "a misspelled slot is refused" {
 test "a name that's listed twice is refused" {
   expect Catalog(["hi", "hi"], [button]) fails DuplicateSlot { .. }
   expect Catalog(["hi"], [button, label, button]) fails DuplicateSlot { .. }
+}
+
+test "a refusal names the slot" {
+  expect UnknownSlot { slot: hindi }.text() == "the catalog has no button in hi"
+  expect DuplicateSlot { slot: hindi }.text() == "button in hi is listed twice"
 }
 
 test "languages can come from a list that's made at run time" {

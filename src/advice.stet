@@ -58,6 +58,10 @@ fn verdicts(members: [read Translation]) -> List<Verdict> {
     }
   }
 
+  claim every other: List<Setting> {
+    if row.is_solution(members.map(member => member.cell()), other) { result[0] is :fits(_) }
+  }
+
   cells = members.map(member => member.cell())
   settings = row.fit(cells) else {
     baseline = row.least_baseline(cells)
