@@ -3,7 +3,7 @@
 import ./cell { Cell, Setting }
 import ./line { Excess }
 import ./row
-import ./translation { Slot, Translation, accepted_is_safe }
+import ./translation { Slot, Translation }
 import ./units { Pixels }
 
 // The least max_line_height and max_width, in pixels, that a slot needs for its row to fit.
@@ -58,6 +58,7 @@ fn verdicts(members: [read Translation]) -> List<Verdict> {
     }
   }
 
+  // A row that can fit is never refused.
   claim every other: List<Setting> {
     if row.is_solution(members.map(member => member.cell()), other) { result[0] is :fits(_) }
   }
@@ -68,9 +69,7 @@ fn verdicts(members: [read Translation]) -> List<Verdict> {
     return cells.map(cell => Verdict.needs(least_limits(cell, baseline)))
   }
 
-  prove every i in 0..members.size { members[i].is_safe(settings[i]) } by {
-    accepted_is_safe(members[i], settings[i])
-  }
+  prove every i in 0..members.size { members[i].is_safe(settings[i]) }
 
   settings.map(setting => Verdict.fits(setting))
 }

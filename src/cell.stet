@@ -39,10 +39,6 @@ pub spec fn Cell.can_use(self, baseline: Int) -> Bool {
     and if @component.max_width is some(room) { @reach.width.is_within(room, size) }
 }
 
-pub proof fn smaller_text_fits_too(cell: Cell, setting: Setting) {
-  claim if cell.accepts(setting) { cell.can_use(setting.baseline) }
-}
-
 // Returns the setting on this baseline that has the largest text, and then the shortest line.
 pub fn Cell.setting_on(self, baseline: Pixels) -> Setting? {
   claim (result is not none) == @can_use(baseline)

@@ -1,6 +1,6 @@
 // Chooses one baseline for all the cells of a row. A cell that stands alone is a row of one.
 
-import ./cell { Cell, Setting, smaller_text_fits_too }
+import ./cell { Cell, Setting }
 import ./units { Pixels, max_pixels }
 
 // What a row's settings give up, most important first. A lower cost is better.
@@ -26,8 +26,6 @@ pub fn fit(cells: [Cell]) -> List<Setting>? {
   claim if result is some(settings) { is_solution(cells, settings) }
   claim every other: List<Setting> {
     if is_solution(cells, other) { result is not none }
-  } by {
-    least_baseline_serves(cells, other)
   }
 
   // By the last baseline, all the ink clears the top at full size, so going further down would
@@ -42,8 +40,6 @@ pub fn fit(cells: [Cell]) -> List<Setting>? {
   first = try Pixels.of(least_baseline(cells))
   var best = try settings_on(cells, first)
   for baseline in first + 1..min(last, max_pixels) + 1 {
-    invariant is_solution(cells, best)
-
     settings = settings_on(cells, baseline) else break
     if cost(cells, settings, designed) < cost(cells, best, designed) { best = settings }
   }
@@ -75,19 +71,6 @@ pub fn least_baseline(cells: [Cell]) -> Int {
   }
 
   baseline
-}
-
-proof fn least_baseline_serves(cells: [Cell], settings: [Setting]) {
-  claim if cells.size > 0 and is_solution(cells, settings) {
-    least_baseline(cells) <= settings[0].baseline
-      and every cell in cells { cell.can_use(least_baseline(cells)) }
-  }
-
-  if is_solution(cells, settings) {
-    prove every i in 0..cells.size { cells[i].can_use(settings[0].baseline) } by {
-      smaller_text_fits_too(cells[i], settings[i])
-    }
-  }
 }
 
 fn settings_on(cells: [Cell], baseline: Pixels) -> List<Setting>? {

@@ -50,10 +50,6 @@ pub spec fn Translation.is_safe(self, setting: Setting) -> Bool {
     and every line in @lines { line.is_inside(setting, @component.max_width) }
 }
 
-pub proof fn accepted_is_safe(translation: Translation, setting: Setting) {
-  claim if translation.cell().accepts(setting) { translation.is_safe(setting) }
-}
-
 pub fn Translation.ink_bounds(self) -> Map<UnitsPerEm, InkBox> {
   Map.of_pairs(@fonts.map((units_per_em, font) => (units_per_em, font.bounds)))
 }
