@@ -4,6 +4,7 @@
 - **What are a component's size limits?** We take a smallest font size, a greatest line height and, optionally, a greatest width. The height is for one line, so a caller divides a taller box among its lines.
 - **Extra room compared with what?** With the component's design: the font size, baseline and line height that it has today.
 - **What is a shared row?** Any set of language and component pairs that the caller names. We assume that their line boxes start at the same top edge.
+- **Who places a line sideways?** The caller. A setting leaves enough width for each line, including ink that hangs left of its start, but gives no indent.
 - **What if the limits can't be met?** No setting is recommended for that row. The answer says how much room it would take, and other rows still get their settings.
 
 ## Rules that must always hold
@@ -13,3 +14,13 @@
 4. Languages on a shared row always have the same baseline.
 5. I'm only told that text can't fit when no setting within my limits would hold it.
 6. If my design has to change, I'm told every string that it would have clipped, and no others.
+
+## Other rules
+- A box with neither width nor height is a space, and has no ink. A box that lacks only one of them is ink.
+- Ink that just touches the edge of its line box isn't clipped.
+- The baseline is always inside the line box, even if all the ink is on one side of it.
+- A slot with no ink keeps its design, unless its row moves its baseline.
+- Where a row's designs have different baselines, the one nearest the top counts as the design's for them all, both in choosing a setting and in naming culprits.
+- Of two baselines that are equally good, the one nearer the top is chosen.
+- Culprits are ranked by the sum of their excess. Ties go by component, then language, then the order in which the clipped lines were added.
+- A wrapped string is named once, with the worst excess of its lines on each side.
