@@ -1,101 +1,107 @@
-// Times a made-up portal of twelve languages and fifty components. Its argument is the number of
-// strings in each language.
+// Times a whole portal's check, with a fresh catalog in each round. A digest of the answers goes to
+// standard output, so that two builds can be compared, and the times go to standard error.
 
-import lineheights { Catalog, Component, InkBox, Setting, Slot }
-import random
+import lineheights { Advice, Catalog, Setting, Slot }
+import ./portal { Portal, languages }
 
-const languages: List<Text> = [
-  "en", "hi", "bn", "mr", "te", "ta", "gu", "ur", "kn", "or", "ml", "pa",
-]
+type Digest { value: Int = 0 }
 
-const units_per_em = 1000
-const design = Setting { font_size: 16, baseline: 14, line_height: 20 }
+fn Digest.add(edit self, numbers: [Int]) {
+  for number in numbers { @value = @value *% 1_000_003 +% number }
+}
 
-// Lines have 5 to 55 glyphs. One glyph in seven is a space, and a few carry marks.
-fn sample_lines() -> List<List<InkBox>> {
-  var rng = random.new(1)
-  List.filled_by(1009, _ => {
-    List.filled_by(5 + rng.below(51), index => {
-      left = i32(index * 600)
-      if rng.below(7) == 0 { return InkBox { left, bottom: 0, right: left, top: 0 } }
-      mark = if rng.below(100) == 0 { 500 } else { 100 }
-      InkBox {
-        left,
-        bottom: i32(-rng.below(mark)),
-        right: left + 550,
-        top: i32(650 + rng.below(mark)),
-      }
-    })
+// Keeps the time that each part of the check took in each round.
+type Stopwatch { last: MonotonicTime, laps: Map<Text, List<Duration>> = Map() }
+
+fn Stopwatch.lap(edit self, name: Str) {
+  now = Clock.monotonic()
+  @laps.get_or_insert(name, []).push(now - @last)
+  @last = now
+}
+
+fn catalog_of(site: Portal) -> Catalog {
+  var catalog = Catalog(languages, site.components)
+  for edition in site.editions {
+    for line in edition.lines {
+      message = site.messages[line.message]
+      slot = edition.slots[message.component]
+      catalog.add_line(slot, message.key, edition.units_per_em, line.glyphs)
+    }
+  }
+
+  for row in site.rows { catalog.share_row(row) }
+  catalog
+}
+
+// Eight baselines by four depths, from a little tighter than the design to much looser.
+fn candidates_for(design: Setting) -> List<Setting> {
+  List.filled_by(32, step => {
+    (lower, deeper) = (step / 4 - 2, step % 4 - 1)
+    Setting {
+      ..design,
+      baseline: design.baseline + lower,
+      line_height: design.line_height + lower + deeper,
+    }
   })
 }
 
-fn timed<E>(name: Str, work: fn() -> Text fails E) fails E {
+fn read_measurements(site: Portal, catalog: Catalog, edit digest: Digest) {
+  for index, component in site.components {
+    candidates = candidates_for(component.design)
+    for edition in site.editions {
+      slot = edition.slots[index]
+      for units_per_em, box in catalog.ink_bounds(slot) {
+        digest.add([units_per_em, box.left, box.bottom, box.right, box.top])
+      }
+
+      for count in catalog.count_overflows(slot, candidates) {
+        digest.add([count.lines, count.glyphs])
+      }
+    }
+  }
+}
+
+fn read_plan(plan: Map<Slot, Advice>, edit digest: Digest) {
+  for _, advice in plan {
+    match advice.verdict {
+      :fits(setting) => digest.add([setting.font_size, setting.baseline, setting.line_height])
+      :needs(limits) => digest.add([limits.line_height, limits.width])
+    }
+
+    for culprit in advice.culprits.first_items(10) {
+      digest.add([culprit.key.size, culprit.slot.component.size, culprit.slot.language[0]])
+      digest.add([culprit.excess.above, culprit.excess.below, culprit.excess.width])
+    }
+  }
+}
+
+fn check(site: Portal, edit digest: Digest, edit watch: Stopwatch) {
+  catalog = catalog_of(site)
+  watch.lap("adding lines")
+  read_measurements(site, catalog, edit digest)
+  watch.lap("bounds and overflows")
+  read_plan(catalog.recommend(), edit digest)
+  watch.lap("recommending and freeing")
+}
+
+fn run(strings: Size, rounds: Size) {
+  site = Portal(strings)
   start = Clock.monotonic()
-  summary = work()
-  Console.print("{name}: {summary} in {Clock.monotonic() - start}")
-}
+  var digest = Digest {}, watch = Stopwatch { last: start }
+  for _ in 0..rounds { check(site, edit digest, edit watch) }
 
-fn run(strings: Size) {
-  components = List.filled_by(50, number => {
-    Component { name: "component {number}", design, min_font_size: 12, max_line_height: 24 }
-  })
-
-  slots =
-    components.flat_map(component => languages.map(language => Slot(language, component.name)))
-  keys = List.filled_by(strings, number => "string.{number}")
-  samples = sample_lines()
-  line_count = strings * languages.size
-  var catalog = Catalog(languages, components)
-  for row in slots.chunks(languages.size) { catalog.share_row(row) }
-
-  timed("ink_bounds", () => {
-    var top: i32 = 0
-    for line in 0..line_count {
-      if lineheights.ink_bounds(samples[line % samples.size]) is some(bounds) {
-        top = max(top, bounds.top)
-      }
-    }
-
-    "{line_count} lines, up to {top} units tall,"
-  })
-
-  timed("add_line", () => {
-    var glyph_count = 0
-    for line in 0..line_count {
-      glyphs = samples[line % samples.size]
-      catalog.add_line(
-        slots[line * slots.size / line_count],
-        keys[line % strings],
-        units_per_em,
-        glyphs,
-      )
-      glyph_count += glyphs.size
-    }
-
-    "{glyph_count} glyphs"
-  })
-
-  timed("count_overflows", () => {
-    candidates = List.filled_by(16, step => {
-      Setting { ..design, baseline: 14 + step / 2, line_height: 20 + step }
-    })
-
-    total = slots.sum(slot => catalog.count_overflows(slot, candidates).sum(count => count.glyphs))
-    "{total} overflows at {candidates.size} spacings"
-  })
-
-  timed("recommend", () => {
-    plan = catalog.recommend()
-    "{plan.count((_, advice) => advice.verdict is :fits(_))} settings"
-  })
+  Console.print("digest {digest.value}")
+  for name, times in watch.laps { Log.line("{name}: median {times.sorted()[times.size / 2]}") }
+  Log.line("{rounds} rounds: {watch.last - start}")
 }
 
 fn main() -> u8 {
-  if Env.args() is [arg] and arg.to_int() is some(number) and Size.of(number) is some(strings) {
-    run(strings)
-    return 0
+  sizes = Env.args().map(arg => Size.of(try arg.to_int()))
+  [some(strings), some(rounds)] = sizes else {
+    Log.line("usage: bench STRINGS ROUNDS")
+    return 2
   }
 
-  Log.line("usage: bench STRINGS")
-  2
+  run(strings, rounds)
+  0
 }
