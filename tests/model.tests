@@ -1,8 +1,9 @@
-// Compares the package with a slow model on small random portals. The model tries every setting on
-// every glyph, and calls none of the package's code.
+// Compares the package with a slow model on random portals. The model tries every setting on every
+// glyph, and calls none of the package's code.
 
-import lineheights { Advice, Catalog, Component, InkBox, Overflows, Setting, Slot }
+import lineheights { Advice, Catalog, Component, Culprit, Excess, InkBox, Overflows, Setting, Slot }
 import random { Rng }
+import /bench/portal as benchmark
 
 const languages: List<Text> = ["en", "hi", "te"]
 
@@ -169,7 +170,10 @@ test "no glyph is clipped, no text is too small, and no row is ragged" (seed: u3
 }
 
 test "each slot gets the best setting that there is" (seed: u32) {
-  portal = any_portal(seed)
+  expect_best_settings(any_portal(seed))
+}
+
+fn expect_best_settings(portal: Portal) {
   plan = portal.catalog().recommend()
   for slot in portal.slots() {
     row = portal.row_of(slot)
@@ -215,9 +219,12 @@ test "everything fits once the limits are raised to what's needed" (seed: u32) {
 }
 
 test "overflow counts match a plain scan" (seed: u32, extreme: Setting) {
-  portal = any_portal(seed)
+  expect_plain_counts(any_portal(seed), [extreme])
+}
+
+fn expect_plain_counts(portal: Portal, others: List<Setting>) {
   catalog = portal.catalog()
-  candidates = portal.components.map(part => part.design) + [extreme]
+  candidates = portal.components.map(part => part.design) + others
   for slot in portal.slots() {
     lines = portal.lines.filter(line => line.slot == slot)
     expected = candidates.map(candidate => {
@@ -229,8 +236,9 @@ test "overflow counts match a plain scan" (seed: u32, extreme: Setting) {
   }
 }
 
-test "a slot's bounds match a plain scan" (seed: u32) {
-  portal = any_portal(seed)
+test "a slot's bounds match a plain scan" (seed: u32) { expect_plain_bounds(any_portal(seed)) }
+
+fn expect_plain_bounds(portal: Portal) {
   catalog = portal.catalog()
   for slot in portal.slots() {
     var expected = Map<Int, InkBox>()
@@ -247,4 +255,116 @@ test "a slot's bounds match a plain scan" (seed: u32) {
     found = catalog.ink_bounds(slot)
     expect found.size == expected.size and found.all((em, bounds) => expected.get(em) == bounds)
   }
+}
+
+fn Portal.excess(self, line: Line, baseline: Int) -> Excess {
+  part = @component(line.slot)
+  var top = 0, bottom = 0, left = 0, right = 0
+  for glyph in line.inked() {
+    (top, bottom) = (max(top, glyph.top), min(bottom, glyph.bottom))
+    (left, right) = (min(left, glyph.left), max(right, glyph.right))
+  }
+
+  pixels = [top, -bottom, right - left].map(units => {
+    (units * part.design.font_size).ceil_div(line.units_per_em)
+  })
+
+  Excess {
+    above: max(pixels[0] - baseline, 0),
+    below: max(baseline + pixels[1] - part.design.line_height, 0),
+    width: if part.max_width is some(room) { max(pixels[2] - room, 0) } else { 0 },
+  }
+}
+
+fn Portal.culprits(self, row: [Slot]) -> List<Culprit> {
+  baseline = @design_baseline(row)
+  var found = Map<(Slot, Text), Culprit>()
+  for slot in @slots().filter(slot => row.has(slot)) {
+    for line in @lines {
+      if line.slot != slot { continue }
+      excess = @excess(line, baseline)
+      if excess.above + excess.below + excess.width == 0 { continue }
+      edit culprit = found.get_or_insert((slot, line.key), Culprit { slot, key: line.key, excess })
+      culprit.excess.above = max(culprit.excess.above, excess.above)
+      culprit.excess.below = max(culprit.excess.below, excess.below)
+      culprit.excess.width = max(culprit.excess.width, excess.width)
+    }
+  }
+
+  found.values().sorted_by(named => -(named.excess.above + named.excess.below + named.excess.width))
+}
+
+fn expect_plain_culprits(portal: Portal) {
+  plan = portal.catalog().recommend()
+  for slot in portal.slots() {
+    expect advice_for(plan, slot).culprits.value == portal.culprits(portal.row_of(slot))
+  }
+}
+
+// Strings wrap, come back later, skip languages, move between components and mix many fonts. Their
+// keys have up to 80 bytes, and may differ in just one of them.
+fn untidy_portal(seed: u32) -> Portal {
+  var rng = random.new(seed), portal = any_portal(seed)
+  fonts =
+    rng.sample([1, 4, 7, 256, 1000, 1024, 2000, 2048, 4096, 16_384, 65_535], rng.between(1, 11))
+  key_size = rng.below(80)
+  keys = List.filled_by(rng.below(16), _ => {
+    at = rng.below(key_size + 1)
+    "k".repeat(at) + ["", "a", "b"][rng.below(3)] + "k".repeat(key_size - at)
+  })
+
+  for language in languages {
+    for index, key in keys {
+      slot = Slot(language, portal.components[(index + Int(rng.below(8) == 0)) % 2].name)
+      for _ in 0..rng.below(4) {
+        units_per_em = fonts[rng.below(fonts.size)]
+        glyphs = List.filled_by(rng.below(12), _ => any_glyph(edit rng, units_per_em))
+        portal.lines.push(Line { slot, key, units_per_em, glyphs })
+      }
+    }
+  }
+
+  if rng.below(3) == 0 { rng.shuffle(edit portal.lines) }
+  portal
+}
+
+test "every answer matches the model, however the lines arrive" (seed: u32, extreme: Setting) {
+  portal = untidy_portal(seed)
+  expect_plain_bounds(portal)
+  expect_plain_counts(portal, [extreme])
+  expect_plain_culprits(portal)
+  expect_best_settings(portal)
+}
+
+test "culprits match the model at any font size" (seed: u32, font_size: lineheights.FontSize) {
+  var portal = untidy_portal(seed)
+  for edit part in portal.components { part.design.font_size = max(font_size, part.min_font_size) }
+  expect_plain_culprits(portal)
+}
+
+test "the benchmark's text matches the model, with thousands of glyphs in a slot" {
+  site = benchmark.Portal(1000)
+  var portal = Portal { components: site.components[..2], lines: [], rows: [] }
+  for index, language in languages {
+    edition = site.editions[index]
+    for line in edition.lines {
+      message = site.messages[line.message]
+      portal.lines.push(Line {
+        slot: Slot(language, portal.components[message.component % 2].name),
+        key: message.key,
+        units_per_em: edition.units_per_em,
+        glyphs: line.glyphs,
+      })
+    }
+  }
+
+  portal.rows.push(portal.slots().filter(slot => slot.language == "hi"))
+  expect_plain_bounds(portal)
+  expect_plain_counts(portal, List.filled_by(8, step => Setting {
+    font_size: 16,
+    baseline: 10 + step,
+    line_height: 20,
+  }))
+
+  expect_plain_culprits(portal)
 }
