@@ -8,6 +8,7 @@ import ./src/advice
 import ./src/cell
 import ./src/ink
 import ./src/line
+import ./src/planes { Store }
 import ./src/translation { Translation }
 import ./src/units
 
@@ -44,6 +45,7 @@ pub type Catalog {
   translations: List<Translation> = [],
   indexes: Map<Slot, Size> = Map(),
   rows: UnionFind = UnionFind.new(),
+  store: Store = Store.new(),
 }
 
 // Returns the smallest box that holds all the glyphs, or none if they're all blank.
@@ -67,7 +69,7 @@ pub fn Catalog.new(languages: [Str], components: [Component]) -> Catalog fails D
 // the string in a list of culprits. If a string wraps, add each of its lines under the same key.
 pub fn Catalog.add_line(edit self, slot: Slot, key: Str, units_per_em: UnitsPerEm, glyphs: [InkBox])
     fails UnknownSlot {
-  @translations[@index_of(slot)].add_line(key, units_per_em, glyphs)
+  @translations[@index_of(slot)].add_line(edit @store, key, units_per_em, glyphs)
 }
 
 // Returns the bounds of all the slot's ink, with an entry for each units_per_em that its lines use.
@@ -78,7 +80,7 @@ pub fn Catalog.ink_bounds(self, slot: Slot) -> Map<UnitsPerEm, InkBox> fails Unk
 // For each candidate, counts the slot's lines and glyphs that it would clip at the top or bottom.
 pub fn Catalog.count_overflows(self, slot: Slot, candidates: [Setting]) -> List<Overflows>
     fails UnknownSlot {
-  @translations[@index_of(slot)].count_overflows(candidates)
+  @translations[@index_of(slot)].count_overflows(@store, candidates)
 }
 
 // Gives these slots one baseline. Rows that have a slot in common become one row.

@@ -1,12 +1,13 @@
+import random
 import ./ink
 
-fn spans_of(lines: [List<InkBox>]) -> Spans {
-  var spans = Spans.new()
+fn counts(lines: [List<InkBox>], rooms: [Room]) -> List<Int> {
+  var spans = Spans.new(), store = Store.new()
   for line in lines {
-    if ink.bounds(line) is some(bounds) { spans.add(line, bounds) }
+    if ink.bounds(line) is some(bounds) { spans.add(edit store, line, bounds) }
   }
 
-  spans
+  spans.count_overflows(store, rooms)
 }
 
 fn plain_counts(lines: [List<InkBox>], rooms: [Room]) -> List<Int> {
@@ -19,30 +20,45 @@ fn span(bottom: Int, top: Int) -> InkBox {
 }
 
 test "the counts for any boxes match a plain scan" (lines: List<List<InkBox>>, rooms: List<Room>) {
-  expect spans_of(lines).count_overflows(rooms) == plain_counts(lines, rooms)
+  expect counts(lines, rooms) == plain_counts(lines, rooms)
 }
 
 test "counts are exact on both sides of the 16-bit limits" {
-  ends = [0, 32_766, 32_767, 32_768, 32_769]
+  ends = [0, 32_766, 32_767, 32_768, 32_769, 65_534, 65_535, 65_536, 65_537]
   lines: List<List<InkBox>> = [[span(-each(ends), each(ends)), span(-1, 1)]]
   rooms = ends.flat_map(above => ends.map(below => Room { above, below }))
-  expect spans_of(lines).count_overflows(rooms) == plain_counts(lines, rooms)
+  expect counts(lines, rooms) == plain_counts(lines, rooms)
 }
 
-test "counts are exact across blocks, and past what one lane can count" {
-  size = each(block_size - 1, block_size, block_size + 1, 70_001)
+test "counts are exact across blocks and pages, and past 16 bits" {
+  size = each(block_size - 1, block_size, block_size + 1, 70_001, 150_000)
   lines = [List.filled_by(size, i => span(-(i % 300), 1 + i * 7 % 900))]
   rooms = [Room { above: 0, below: 0 }, Room { above: 750, below: 250 }]
-  expect spans_of(lines).count_overflows(rooms) == plain_counts(lines, rooms)
+  expect counts(lines, rooms) == plain_counts(lines, rooms)
 }
 
 test "a box that sticks out at both ends counts once, and one that touches doesn't count" {
-  spans = spans_of([[span(-251, 751), span(-250, 750)]])
-  expect spans.count_overflows([Room { above: 750, below: 250 }]) == [1]
+  expect counts([[span(-251, 751), span(-250, 750)]], [Room { above: 750, below: 250 }]) == [1]
 }
 
 test "a raised space never overflows" {
   space = InkBox { left: 5, bottom: 90_000, right: 5, top: 90_000 }
-  spans = spans_of([[space, span(0, each(700, 40_000))]])
-  expect spans.count_overflows([Room { above: 50_000, below: 0 }]) == [0]
+  expect counts([[space, span(0, each(700, 40_000, 70_000))]], [Room { above: 80_000, below: 0 }])
+    == [0]
+}
+
+test "counts are exact for spans of any number of bits, in many rooms" (seed: u32) {
+  var rng = random.new(seed)
+  (deepest, tallest) = (1 << rng.below(17), 1 << rng.below(17))
+  lines = List.filled_by(rng.below(50), _ => {
+    List.filled_by(rng.below(100), _ => {
+      InkBox { ..span(-rng.below(deepest), rng.below(tallest)), right: i32(rng.below(2)) }
+    })
+  })
+
+  rooms = List.filled_by(rng.below(70), _ => {
+    Room { above: rng.below(tallest + 2), below: rng.below(deepest + 2) }
+  })
+
+  expect counts(lines, rooms) == plain_counts(lines, rooms)
 }

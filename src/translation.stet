@@ -3,7 +3,8 @@
 import ./cell { Cell, Component, Setting }
 import ./ink { InkBox }
 import ./line { Line }
-import ./spans { Room, Spans }
+import ./planes { Room, Store }
+import ./spans { Spans }
 import ./units { Reach, UnitsPerEm }
 
 // Names one language in one component.
@@ -30,7 +31,13 @@ pub fn Translation.new(language: Str, take component: Component) -> Translation 
   Translation { slot: Slot(language, component.name), component }
 }
 
-pub fn Translation.add_line(edit self, key: Str, units_per_em: UnitsPerEm, glyphs: [InkBox]) {
+pub fn Translation.add_line(
+  edit self,
+  edit store: Store,
+  key: Str,
+  units_per_em: UnitsPerEm,
+  glyphs: [InkBox],
+) {
   bounds = ink.bounds(glyphs) else return  // A blank line needs no room.
   line = Line { key, bounds, units_per_em }
   @reach = @reach.union(line.reach())
@@ -38,8 +45,8 @@ pub fn Translation.add_line(edit self, key: Str, units_per_em: UnitsPerEm, glyph
 
   edit font = @fonts.get_or_insert_by(units_per_em, () => FontInk { bounds })
   font.bounds = font.bounds.union(bounds)
-  font.lines.add([bounds], bounds)
-  font.glyphs.add(glyphs, bounds)
+  font.lines.add(edit store, [bounds], bounds)
+  font.glyphs.add(edit store, glyphs, bounds)
 }
 
 pub fn Translation.cell(self) -> Cell { Cell { component: @component, reach: @reach } }
@@ -54,12 +61,12 @@ pub fn Translation.ink_bounds(self) -> Map<UnitsPerEm, InkBox> {
   Map.of_pairs(@fonts.map((units_per_em, font) => (units_per_em, font.bounds)))
 }
 
-pub fn Translation.count_overflows(self, candidates: [Setting]) -> List<Overflows> {
+pub fn Translation.count_overflows(self, store: Store, candidates: [Setting]) -> List<Overflows> {
   var totals = List.filled(candidates.size, Overflows { lines: 0, glyphs: 0 })
   for units_per_em, font in @fonts {
     rooms = candidates.map(candidate => room_of(candidate, units_per_em))
-    for index, count in font.lines.count_overflows(rooms) { totals[index].lines += count }
-    for index, count in font.glyphs.count_overflows(rooms) { totals[index].glyphs += count }
+    for index, count in font.lines.count_overflows(store, rooms) { totals[index].lines += count }
+    for index, count in font.glyphs.count_overflows(store, rooms) { totals[index].glyphs += count }
   }
 
   totals
