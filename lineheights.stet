@@ -8,6 +8,7 @@ import ./src/advice
 import ./src/cell
 import ./src/ink
 import ./src/line
+import ./src/names { Names }
 import ./src/planes { Store }
 import ./src/translation { Translation }
 import ./src/units
@@ -40,10 +41,17 @@ DuplicateSlot is Shown {
   fn text(self) -> Text { "{@slot.component} in {@slot.language} is listed twice" }
 }
 
+// Callers usually add one language at a time, with the same keys in the same order. So earlier
+// lines give a good guess at the numbers of the next line's names.
+type Recent { language: Size = 0, key: Size = 0, component_of_key: List<Size> = [] }
+
 // The measurements of a portal's text, with a slot for each language in each component.
 pub type Catalog {
   translations: List<Translation> = [],
-  indexes: Map<Slot, Size> = Map(),
+  languages: Names = Names(),
+  components: Names = Names(),
+  keys: Names = Names(),
+  recent: Recent = Recent {},
   rows: UnionFind = UnionFind.new(),
   store: Store = Store.new(),
 }
@@ -54,10 +62,11 @@ pub fn ink_bounds(glyphs: [InkBox]) -> InkBox? { ink.bounds(glyphs) }
 pub fn Catalog.new(languages: [Str], components: [Component]) -> Catalog fails DuplicateSlot {
   var catalog = Catalog {}
   for component in components {
+    first = catalog.components.add(component.name) * languages.size
     for language in languages {
       added = Translation(language, component)
-      if catalog.indexes.has(added.slot) { fail DuplicateSlot { slot: added.slot } }
-      catalog.indexes[added.slot] = catalog.translations.size
+      index = first + catalog.languages.add(language)
+      if index < catalog.translations.size { fail DuplicateSlot { slot: added.slot } }
       catalog.translations.push(added)
     }
   }
@@ -69,7 +78,16 @@ pub fn Catalog.new(languages: [Str], components: [Component]) -> Catalog fails D
 // the string in a list of culprits. If a string wraps, add each of its lines under the same key.
 pub fn Catalog.add_line(edit self, slot: Slot, key: Str, units_per_em: UnitsPerEm, glyphs: [InkBox])
     fails UnknownSlot {
-  @translations[@index_of(slot)].add_line(edit @store, key, units_per_em, glyphs)
+  next = @recent.key + 1
+  known = if @keys.is_at(key, next) { next } else { @keys.find(key, @recent.key) }
+  guess = if known is some(number) { @recent.component_of_key[number] } else { 0 }
+  (language, component) = @numbers_of(slot, guess)
+
+  if known is none { @recent.component_of_key.push(component) }
+  @recent.key = known else @keys.add(key)
+  @recent.language = language
+  edit target = @translations[component * @languages.count() + language]
+  target.add_line(edit @store, @recent.key, units_per_em, glyphs)
 }
 
 // Returns the bounds of all the slot's ink, with an entry for each units_per_em that its lines use.
@@ -98,10 +116,19 @@ pub fn Catalog.recommend(self) -> Map<Slot, Advice> {
 
   var plan = Map<Slot, Advice>()
   for _, members in rows {
-    for index, answer in advice.for_row(members) { plan[members[index].slot] = answer }
+    for index, answer in advice.for_row(members, @keys) { plan[members[index].slot] = answer }
   }
 
   plan
 }
 
-fn Catalog.index_of(self, slot: Slot) -> Size { @indexes.get(slot) else fail UnknownSlot { slot } }
+fn Catalog.index_of(self, slot: Slot) -> Size {
+  (language, component) = @numbers_of(slot, 0)
+  component * @languages.count() + language
+}
+
+inline fn Catalog.numbers_of(self, slot: Slot, likely_component: Size) -> (Size, Size) {
+  language = @languages.find(slot.language, @recent.language) else fail UnknownSlot { slot }
+  component = @components.find(slot.component, likely_component) else fail UnknownSlot { slot }
+  (language, component)
+}

@@ -2,6 +2,7 @@
 
 import ./cell { Cell, Setting }
 import ./line { Excess }
+import ./names { Names }
 import ./row
 import ./translation { Slot, Translation }
 import ./units { Pixels }
@@ -19,27 +20,27 @@ pub data Culprit { slot: Slot, key: Text, excess: Excess }
 pub data Advice { verdict: Verdict, culprits: Frozen<List<Culprit>> }
 
 // Returns advice for each member of a row, in order.
-pub fn for_row(members: [read Translation]) -> List<Advice> {
+pub fn for_row(members: [read Translation], keys: Names) -> List<Advice> {
   require not members.is_empty()
 
   baseline = row.design_baseline(members.map(member => member.cell()))
-  var found = members.flat_map(member => culprits_in(member, baseline))
+  var found = members.flat_map(member => culprits_in(member, baseline, keys))
   found.sort_by_int(culprit => -culprit.excess.total())
   culprits = Frozen.of(found)
   verdicts(members).map(verdict => Advice { verdict, culprits })
 }
 
 // A string that wraps has several lines with one key. It's named once, with the worst of each side.
-fn culprits_in(member: Translation, baseline: Pixels) -> List<Culprit> {
+fn culprits_in(member: Translation, baseline: Pixels, keys: Names) -> List<Culprit> {
   design = Setting { ..member.component.design, baseline }
-  var excesses = Map<Text, Excess>()
+  var excesses = Map<Size, Excess>()
   for line in member.lines {
     excess = line.excess(design, member.component.max_width) else continue
     edit worst = excesses.get_or_insert(line.key, excess)
     worst = worst.union(excess)
   }
 
-  excesses.map((key, excess) => Culprit { slot: member.slot, key, excess })
+  excesses.map((key, excess) => Culprit { slot: member.slot, key: keys.text_of(key), excess })
 }
 
 // Either all the members of a row fit, or none does.

@@ -4,7 +4,8 @@ import ./cell { Setting }
 import ./ink { InkBox }
 import ./units { Pixels, Reach, UnitsPerEm }
 
-pub data Line { key: Text, bounds: InkBox, units_per_em: UnitsPerEm }
+// The key is its number among the catalog's keys.
+pub data Line { key: Size, bounds: InkBox, units_per_em: UnitsPerEm }
 
 // The whole pixels by which ink passes the top, the bottom and the width of a line box.
 pub data Excess { above: Int, below: Int, width: Int }

@@ -34,7 +34,7 @@ pub fn Translation.new(language: Str, take component: Component) -> Translation 
 pub fn Translation.add_line(
   edit self,
   edit store: Store,
-  key: Str,
+  key: Size,
   units_per_em: UnitsPerEm,
   glyphs: [InkBox],
 ) {
