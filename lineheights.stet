@@ -78,6 +78,9 @@ pub fn Catalog.new(languages: [Str], components: [Component]) -> Catalog fails D
 // the string in a list of culprits. If a string wraps, add each of its lines under the same key.
 pub fn Catalog.add_line(edit self, slot: Slot, key: Str, units_per_em: UnitsPerEm, glyphs: [InkBox])
     fails UnknownSlot {
+  // The glyphs are seldom in the cache, so they're fetched while the names are looked up.
+  for step in 0..24 { glyphs.prefetch(4 * step) }
+
   next = @recent.key + 1
   known = if @keys.is_at(key, next) { next } else { @keys.find(key, @recent.key) }
   guess = if known is some(number) { @recent.component_of_key[number] } else { 0 }

@@ -3,9 +3,18 @@
 // A plane holds one bit of every span in its block, so one vector instruction takes a step in
 // comparing all of them. The high planes are nearly always zero, and aren't stored.
 
+import ./ink { InkBox }
+
 // How far a box goes above the baseline, in the low 16 bits, and below it, in the high 16. Zero
 // passes no limit, so it serves as padding.
 pub type Span = u32
+
+pub fn fits_span(box: InkBox) -> Bool { box.top <= 0xffff and box.bottom >= -0xffff }
+
+// The result means nothing unless the box `fits_span`, which a scan checks once for its whole line.
+pub inline fn span_of(bottom: i32, top: i32) -> Span {
+  u32(max(top, 0)) -% (u32.wrap(min(bottom, 0)) <<% 16)
+}
 
 pub const block_size = 512
 

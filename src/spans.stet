@@ -1,38 +1,65 @@
 // Keeps the vertical spans of many boxes, and counts those that overflow a line box.
 
+import hint
 import ./ink { InkBox }
 import ./planes { Block, Gauge, Room, Span, Store, block_size }
+import ./scan
 
-// Spans wait in `pending` until there's a block of them. A box that goes more than 16 bits from the
-// baseline is kept whole in `outliers`.
-pub type Spans { blocks: List<Block> = [], pending: List<Span> = [], outliers: List<InkBox> = [] }
+// The first `pending` spans of the buffer wait there until there's a block of them. A line that
+// goes too far from the baseline for a span has its boxes kept whole in `outliers`.
+pub type Spans {
+  buffer: List<Span> = [],
+  pending: Size = 0,
+  blocks: List<Block> = [],
+  outliers: List<InkBox> = [],
+}
+
+// The buffer grows by small steps, since every slot has one and it seldom passes a block by much.
+const buffer_step = 160
 
 pub fn Spans.new() -> Spans { Spans {} }
 
-// Adds boxes whose ink is all inside `bounds`.
-pub fn Spans.add(edit self, edit store: Store, boxes: [InkBox], bounds: InkBox) {
-  if bounds.top > 0xffff or bounds.bottom < -0xffff {
-    @outliers.append(boxes.filter(box => not box.is_blank()))
-    return
+// Adds a line's boxes, and returns their bounds, or none if they're all blank.
+pub simd fn Spans.add(edit self, edit store: Store, boxes: [InkBox]) -> InkBox? {
+  needed = @pending + boxes.size + scan.slack
+  if needed > @buffer.size { @grow_buffer(needed.round_up(buffer_step)) }
+
+  (bounds, count) = try scan.measure(boxes, edit @buffer[@pending..])
+  if planes.fits_span(bounds) {
+    @pending += count
+    if @pending >= block_size { @store_blocks(edit store) }
+  } else {
+    @add_outliers(boxes)
   }
 
-  start = @pending.size
-  @pending.grow_by(boxes.size, 0)
-  write_spans(boxes, edit @pending[start..])
+  bounds
+}
 
-  // A count doesn't depend on order, so blocks come off the end and nothing has to move.
-  while @pending.size >= block_size {
-    rest = @pending.size - block_size
-    @blocks.push(store.add(@pending[rest..]))
-    @pending.truncate(rest)
+fn Spans.grow_buffer(edit self, size: Size) {
+  hint.no_inline()
+  @buffer.reserve_exact(size - @buffer.size)
+  @buffer.grow_to(size, 0)
+}
+
+// A count doesn't depend on order, so blocks come off the end and nothing has to move.
+fn Spans.store_blocks(edit self, edit store: Store) {
+  hint.no_inline()
+  while @pending >= block_size {
+    @pending -= block_size
+    @blocks.push(store.add(@buffer[@pending..@pending + block_size]))
   }
+}
+
+fn Spans.add_outliers(edit self, boxes: [InkBox]) {
+  hint.no_inline()
+  @outliers.append(boxes.filter(box => not box.is_blank()))
 }
 
 // Returns how many boxes stick out of each room. One that only touches an edge isn't counted.
 pub fn Spans.count_overflows(self, store: Store, rooms: [Room]) -> List<Int> {
   var counts = List<Int>()
   for group in rooms.chunks(planes.max_rooms) {
-    counts.extend(Gauge(group).count(store, @blocks, @pending)[..group.size])
+    counts.extend(Gauge(group).count(store, @blocks, @buffer[..@pending])[..group.size])
   }
 
   for box in @outliers {
@@ -42,13 +69,4 @@ pub fn Spans.count_overflows(self, store: Store, rooms: [Room]) -> List<Int> {
   }
 
   counts
-}
-
-simd fn write_spans(boxes: [InkBox], edit spans: [Span]) {
-  require spans.size == boxes.size
-
-  for index, box in boxes {
-    span = u32(max(box.top, 0)) -% (u32.wrap(min(box.bottom, 0)) <<% 16)
-    spans[index] = if box.is_blank() { 0 } else { span }
-  }
 }

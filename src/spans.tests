@@ -1,11 +1,8 @@
 import random
-import ./ink
 
 fn counts(lines: [List<InkBox>], rooms: [Room]) -> List<Int> {
   var spans = Spans.new(), store = Store.new()
-  for line in lines {
-    if ink.bounds(line) is some(bounds) { spans.add(edit store, line, bounds) }
-  }
+  for line in lines { _ = spans.add(edit store, line) }
 
   spans.count_overflows(store, rooms)
 }

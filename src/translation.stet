@@ -38,15 +38,19 @@ pub fn Translation.add_line(
   units_per_em: UnitsPerEm,
   glyphs: [InkBox],
 ) {
-  bounds = ink.bounds(glyphs) else return  // A blank line needs no room.
+  edit font = @fonts.get(units_per_em) else {
+    // A blank line needs no room, and doesn't put its font in use.
+    @fonts[units_per_em] = FontInk { bounds: ink.bounds(glyphs) else return }
+    return @add_line(edit store, key, units_per_em, glyphs)
+  }
+
+  bounds = font.glyphs.add(edit store, glyphs) else return
+  font.bounds = font.bounds.union(bounds)
+  _ = font.lines.add(edit store, [bounds])
+
   line = Line { key, bounds, units_per_em }
   @reach = @reach.union(line.reach())
   @lines.push(line)
-
-  edit font = @fonts.get_or_insert_by(units_per_em, () => FontInk { bounds })
-  font.bounds = font.bounds.union(bounds)
-  font.lines.add(edit store, [bounds], bounds)
-  font.glyphs.add(edit store, glyphs, bounds)
 }
 
 pub fn Translation.cell(self) -> Cell { Cell { component: @component, reach: @reach } }

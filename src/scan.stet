@@ -1,0 +1,108 @@
+// Reads a line's glyphs once, eight at a time, for both its bounds and its spans.
+
+import ./ink { InkBox }
+import ./planes { Span, span_of }
+
+// A scan may write this far past the last span.
+pub const slack = 8
+
+type Lanes = [i32; 8]
+
+// A box in each lane. A line's extremes start inside out, and stay so if it has no ink.
+type Edges {
+  left: Lanes = [i32.max_value(); 8],
+  bottom: Lanes = [i32.max_value(); 8],
+  right: Lanes = [i32.min_value(); 8],
+  top: Lanes = [i32.min_value(); 8],
+}
+
+// For each mask of blank lanes, the other lanes in order.
+const inked_lanes = list_inked_lanes()
+
+fn list_inked_lanes() -> [[u8; 8]; 256] {
+  var lists = [[u8(0); 8]; 256]
+  for mask, edit list in lists {
+    var count = 0
+    for lane in 0..8 {
+      list[count] = u8(lane)
+      count += Int((mask >> lane) & 1 == 0)
+    }
+  }
+
+  lists
+}
+
+// Writes the span of each glyph that isn't blank, and returns the line's bounds and the number of
+// spans. The spans mean nothing unless the bounds fit in one. Call this from a `simd fn`.
+pub inline fn measure(glyphs: [InkBox], edit spans: [Span]) -> (InkBox, Size)? {
+  require spans.size >= glyphs.size + slack
+
+  if glyphs.is_empty() { return none }
+  var extremes = Edges {}, count: Size = 0, at: Size = 0
+  while at + 8 < glyphs.size {
+    count += extremes.widen(gather(glyphs, k => at + k), 8, edit spans[count..count + 8])
+    at += 8
+  }
+
+  // The last glyph fills up the last group, which saves a branch that would be hard to predict.
+  group = gather(glyphs, k => min(at + k, glyphs.size - 1))
+  count += extremes.widen(group, glyphs.size - at, edit spans[count..count + 8])
+  (try extremes.bounds(), count)
+}
+
+// Puts eight glyphs in eight lanes. Each step is one that a vector can do within its two halves.
+inline fn gather(glyphs: [InkBox], index: fn(Int) -> Int) -> Edges {
+  (a, b) = (pair(glyphs[index(0)], glyphs[index(4)]), pair(glyphs[index(1)], glyphs[index(5)]))
+  (c, d) = (pair(glyphs[index(2)], glyphs[index(6)]), pair(glyphs[index(3)], glyphs[index(7)]))
+  (even_starts, odd_starts) = (interleave(a, c, 0), interleave(b, d, 0))
+  (even_ends, odd_ends) = (interleave(a, c, 2), interleave(b, d, 2))
+  Edges {
+    left: interleave(even_starts, odd_starts, 0),
+    bottom: interleave(even_starts, odd_starts, 2),
+    right: interleave(even_ends, odd_ends, 0),
+    top: interleave(even_ends, odd_ends, 2),
+  }
+}
+
+inline fn pair(a: InkBox, b: InkBox) -> Lanes {
+  [a.left, a.bottom, a.right, a.top, b.left, b.bottom, b.right, b.top]
+}
+
+inline fn interleave(a: Lanes, b: Lanes, k: Int) -> Lanes {
+  [a[k], b[k], a[k + 1], b[k + 1], a[k + 4], b[k + 4], a[k + 5], b[k + 5]]
+}
+
+// Takes in eight glyphs, and writes the spans of the first `size`. Returns how many had ink.
+inline fn Edges.widen(edit self, group: Edges, size: Int, edit spans: [Span]) -> Int {
+  require spans.size == 8, 1 <= size <= 8
+
+  var all: [Span; 8] = [0; 8], blanks: Lanes = [0; 8]
+  for k in 0..8 {
+    is_blank = (group.left[k] == group.right[k]) & (group.bottom[k] == group.top[k])
+    @left[k] = min(@left[k], if is_blank { i32.max_value() } else { group.left[k] })
+    @bottom[k] = min(@bottom[k], if is_blank { i32.max_value() } else { group.bottom[k] })
+    @right[k] = max(@right[k], if is_blank { i32.min_value() } else { group.right[k] })
+    @top[k] = max(@top[k], if is_blank { i32.min_value() } else { group.top[k] })
+    all[k] = span_of(group.bottom[k], group.top[k])
+    blanks[k] = if is_blank { -1 } else { 0 }
+  }
+
+  var mask: u32 = 0, packed: [Span; 8] = [0; 8]
+  for k in 0..8 {
+    mask |= if blanks[k] < 0 { u32(1) << k } else { 0 }
+  }
+
+  for k in 0..8 { packed[k] = all[Int(inked_lanes[Int(mask & 255)][k] & 7)] }
+  for k in 0..8 { spans[k] = packed[k] }
+  (~mask & ((u32(1) << size) - 1)).count_ones()
+}
+
+inline fn Edges.bounds(self) -> InkBox? {
+  var left = i32.max_value(), bottom = i32.max_value()
+  var right = i32.min_value(), top = i32.min_value()
+  for k in 0..8 { left = min(left, @left[k]) }
+  for k in 0..8 { bottom = min(bottom, @bottom[k]) }
+  for k in 0..8 { right = max(right, @right[k]) }
+  for k in 0..8 { top = max(top, @top[k]) }
+  InkBox.from_edges(left, bottom, right, top)
+}
