@@ -6,6 +6,7 @@ pub module
 import graph { UnionFind }
 import ./src/advice
 import ./src/cell
+import ./src/culprits
 import ./src/ink
 import ./src/line
 import ./src/names { Names }
@@ -24,7 +25,7 @@ pub type Overflows = translation.Overflows
 pub type Advice = advice.Advice
 pub type Verdict = advice.Verdict
 pub type Limits = advice.Limits
-pub type Culprit = advice.Culprit
+pub type Culprit = culprits.Culprit
 pub type Excess = line.Excess
 
 // The catalog has no such language, or no such component.
@@ -76,8 +77,13 @@ pub fn Catalog.new(languages: [Str], components: [Component]) -> Catalog fails D
 
 // Adds a line of positioned glyphs, which are measured in a font of `units_per_em`. The key names
 // the string in a list of culprits. If a string wraps, add each of its lines under the same key.
-pub fn Catalog.add_line(edit self, slot: Slot, key: Str, units_per_em: UnitsPerEm, glyphs: [InkBox])
-    fails UnknownSlot {
+pub simd fn Catalog.add_line(
+  edit self,
+  slot: Slot,
+  key: Str,
+  units_per_em: UnitsPerEm,
+  glyphs: [InkBox],
+) fails UnknownSlot {
   // The glyphs are seldom in the cache, so they're fetched while the names are looked up.
   for step in 0..24 { glyphs.prefetch(4 * step) }
 

@@ -1,19 +1,15 @@
 // Works out what to tell the caller about each slot of a row.
 
 import ./cell { Cell, Setting }
-import ./line { Excess }
+import ./culprits { Culprit }
 import ./names { Names }
 import ./row
 import ./translation { Slot, Translation }
-import ./units { Pixels }
 
 // The least max_line_height and max_width, in pixels, that a slot needs for its row to fit.
 pub data Limits { line_height: Int, width: Int }
 
 pub type Verdict = fits(Setting) | needs(Limits)
-
-// A string that forces extra room, and by how much its component's design would clip it.
-pub data Culprit { slot: Slot, key: Text, excess: Excess }
 
 // The culprits are those of the slot's whole row, worst first, since a string in one language can
 // move the baseline of another.
@@ -24,30 +20,15 @@ pub fn for_row(members: [read Translation], keys: Names) -> List<Advice> {
   require not members.is_empty()
 
   baseline = row.design_baseline(members.map(member => member.cell()))
-  var found = members.flat_map(member => culprits_in(member, baseline, keys))
-  found.sort_by_int(culprit => -culprit.excess.total())
-  culprits = Frozen.of(found)
-  verdicts(members).map(verdict => Advice { verdict, culprits })
-}
-
-// A string that wraps has several lines with one key. It's named once, with the worst of each side.
-fn culprits_in(member: Translation, baseline: Pixels, keys: Names) -> List<Culprit> {
-  design = Setting { ..member.component.design, baseline }
-  var excesses = Map<Size, Excess>()
-  for line in member.lines {
-    excess = line.excess(design, member.component.max_width) else continue
-    edit worst = excesses.get_or_insert(line.key, excess)
-    worst = worst.union(excess)
-  }
-
-  excesses.map((key, excess) => Culprit { slot: member.slot, key: keys.text_of(key), excess })
+  named = Frozen.of(culprits.of_row(members, baseline, keys))
+  verdicts(members).map(verdict => Advice { verdict, culprits: named })
 }
 
 // Either all the members of a row fit, or none does.
 fn verdicts(members: [read Translation]) -> List<Verdict> {
   require not members.is_empty()
   claim result.size == members.size
-  claim every i, verdict in result {
+  tested claim every i, verdict in result {
     if verdict is :fits(setting) { members[i].is_safe(setting) }
   }
 
@@ -69,8 +50,6 @@ fn verdicts(members: [read Translation]) -> List<Verdict> {
     baseline = row.least_baseline(cells)
     return cells.map(cell => Verdict.needs(least_limits(cell, baseline)))
   }
-
-  prove every i in 0..members.size { members[i].is_safe(settings[i]) }
 
   settings.map(setting => Verdict.fits(setting))
 }

@@ -2,7 +2,7 @@
 
 import ./cell { Setting }
 import ./ink { InkBox }
-import ./units { Pixels, Reach, UnitsPerEm }
+import ./units { FontSize, FontUnits, Length, Pixels, Reach, UnitsPerEm }
 
 // The key is its number among the catalog's keys.
 pub data Line { key: Size, bounds: InkBox, units_per_em: UnitsPerEm }
@@ -20,7 +20,7 @@ pub fn Excess.union(self, other: Excess) -> Excess {
   }
 }
 
-pub fn Line.reach(self) -> Reach { Reach.of_line(@bounds, @units_per_em) }
+pub inline fn Line.reach(self) -> Reach { Reach.of_line(@bounds, @units_per_em) }
 
 // What it means for a line not to be clipped. Both sides of each comparison are multiplied by
 // units_per_em, so nothing is rounded.
@@ -32,17 +32,42 @@ pub spec fn Line.is_inside(self, setting: Setting, max_width: Pixels?) -> Bool {
     and if max_width is some(room) { width * setting.font_size <= room * @units_per_em }
 }
 
-// Returns how much more room the line needs than a setting gives it, or none if it has enough.
-pub fn Line.excess(self, setting: Setting, max_width: Pixels?) -> Excess? {
-  claim (result is none) == @is_inside(setting, max_width)
+// What's kept of a line: how far its ink goes above and below the baseline, and the pixels by which
+// it's too wide at the design's size. The font is its number among the slot's fonts.
+pub data Record { key: Size, font: Size, above: FontUnits, below: FontUnits, excess_width: Size }
 
+pub inline fn Line.record(self, font: Size, size: FontSize, max_width: Pixels?) -> Record {
   reach = @reach()
-  size = setting.font_size
-  excess = Excess {
-    above: max(reach.above.pixels(size) - setting.baseline, 0),
-    below: max(reach.below.pixels(size) - (setting.line_height - setting.baseline), 0),
-    width: if max_width is some(room) { max(reach.width.pixels(size) - room, 0) } else { 0 },
+  var excess_width = 0
+
+  // Few lines are too wide, so the rest skip the division.
+  room = max_width else 0
+  if (max_width is not none) & (reach.width.units * size > room * @units_per_em) {
+    excess_width = reach.width.pixels(size) - room
   }
 
-  if excess.total() > 0 { excess } else { none }
+  Record { key: @key, font, above: reach.above.units, below: reach.below.units, excess_width }
+}
+
+// Whether the line crosses the top or the bottom of a setting's line box.
+pub inline fn Record.overflows(self, setting: Setting, units_per_em: UnitsPerEm) -> Bool {
+  (@above * setting.font_size > setting.baseline * units_per_em)
+    | (@below * setting.font_size > (setting.line_height - setting.baseline) * units_per_em)
+}
+
+// Returns how much more room the line needs than a setting of the design's size gives it.
+pub inline fn Record.excess(self, setting: Setting, units_per_em: UnitsPerEm) -> Excess {
+  above = Length { units: @above, units_per_em }.pixels(setting.font_size)
+  below = Length { units: @below, units_per_em }.pixels(setting.font_size)
+  Excess {
+    above: max(above - setting.baseline, 0),
+    below: max(below - (setting.line_height - setting.baseline), 0),
+    width: @excess_width,
+  }
+}
+
+// A line has an excess exactly when it would be clipped.
+tested claim every line: Line, setting: Setting, max_width: Pixels?, font: Size {
+  (line.record(font, setting.font_size, max_width).excess(setting, line.units_per_em).total() == 0)
+    == line.is_inside(setting, max_width)
 }

@@ -35,8 +35,9 @@ pub fn Store.add(edit self, spans: [Span]) -> Block {
   require spans.size == block_size
 
   if @pages.last() is not some(last) or last.size + 32 > page_size {
+    // The first page grows as it's filled, so that a small store stays small.
     @pages.push([])
-    @pages[@pages.size - 1].reserve_exact(page_size)
+    if @pages.size > 1 { @pages[@pages.size - 1].reserve_exact(page_size) }
   }
 
   page = @pages.size - 1
@@ -103,30 +104,30 @@ inline fn swap_bits<n>(edit rows: [Plane; n], apart: Int, shift: Int, mask: u32)
 // The font units that a line box has above and below its baseline.
 pub data Room { above: Size, below: Size }
 
-pub const max_rooms = 32
-
 // For each bit of a limit, `zeros` has all ones if that bit is zero.
 type Limit { units: Size, zeros: [u32; 16] }
 type LimitIndex = u8 where it < max_rooms
 
-// Some rooms, made ready for counting. Candidates often share one side, which is compared once.
-pub type Gauge {
+// The rooms that are tried in one pass. They often have a side in common, which is compared once.
+type Pass {
   above: List<Limit> = [],
   below: List<Limit> = [],
   rooms: List<(LimitIndex, LimitIndex)> = [],
 }
 
-pub fn Gauge.new(rooms: [Room]) -> Gauge {
-  require rooms.size <= max_rooms
+const max_rooms = 32
 
-  var gauge = Gauge {}
-  for room in rooms {
-    gauge.rooms.push(
-      (index_of(edit gauge.above, room.above), index_of(edit gauge.below, room.below))
-    )
-  }
+// Some rooms, made ready for counting.
+pub type Gauge { pub readonly rooms: List<Room>, passes: List<Pass> }
 
-  gauge
+pub fn Gauge.new(take rooms: List<Room>) -> Gauge {
+  passes = rooms.chunks(max_rooms).map(group => {
+    var above = List<Limit>(), below = List<Limit>()
+    pairs = group.map(room => (index_of(edit above, room.above), index_of(edit below, room.below)))
+    Pass { above, below, rooms: pairs }
+  })
+
+  Gauge { rooms, passes }
 }
 
 fn index_of(edit limits: List<Limit>, units: Size) -> LimitIndex {
@@ -140,21 +141,27 @@ fn index_of(edit limits: List<Limit>, units: Size) -> LimitIndex {
 // The count for so many blocks fits in 32 bits.
 const batch_size = 1 << 16
 
-// Returns how many spans stick out of each room, among some blocks and a part of one more.
-pub fn Gauge.count(self, store: Store, blocks: [Block], rest: [Span]) -> [Int; max_rooms] {
-  require rest.size <= block_size
+// Returns how many of the spans stick out of each room.
+pub fn Gauge.count_spans(self, spans: [Span]) -> List<Int> {
+  var scratch = Store.new(), counts = List.filled(@rooms.size, 0)
+  blocks = spans.chunks(block_size).map(group => {
+    var padded: [Span; block_size] = [0; block_size]
+    padded[..group.size].copy_from(group)
+    scratch.add(padded)
+  })
 
-  var counts = [0; max_rooms]
-  for batch in blocks.chunks(batch_size) { @count_batch(store, batch, edit counts) }
-
-  var padded: [Span; block_size] = [0; block_size], scratch = Store { pages: [[]] }
-  padded[..rest.size].copy_from(rest)
-  last = scratch.add(padded)
-  @count_batch(scratch, [last], edit counts)
+  @count_blocks(scratch, blocks, edit counts)
   counts
 }
 
-simd fn Gauge.count_batch(self, store: Store, blocks: [Block], edit counts: [Int; max_rooms]) {
+// Adds the spans that stick out of each room to its count.
+pub fn Gauge.count_blocks(self, store: Store, blocks: [Block], edit counts: [Int]) {
+  for batch in blocks.chunks(batch_size) {
+    for index, pass in @passes { pass.count(store, batch, edit counts[index * max_rooms..]) }
+  }
+}
+
+simd fn Pass.count(self, store: Store, blocks: [Block], edit counts: [Int]) {
   require blocks.size <= batch_size, @rooms.size <= max_rooms
 
   var totals: [Plane; max_rooms] = [[0; 16]; max_rooms]

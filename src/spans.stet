@@ -2,7 +2,7 @@
 
 import hint
 import ./ink { InkBox }
-import ./planes { Block, Gauge, Room, Span, Store, block_size }
+import ./planes { Block, Gauge, Span, Store, block_size }
 import ./scan
 
 // The first `pending` spans of the buffer wait there until there's a block of them. A line that
@@ -20,7 +20,7 @@ const buffer_step = 160
 pub fn Spans.new() -> Spans { Spans {} }
 
 // Adds a line's boxes, and returns their bounds, or none if they're all blank.
-pub simd fn Spans.add(edit self, edit store: Store, boxes: [InkBox]) -> InkBox? {
+pub inline fn Spans.add(edit self, edit store: Store, boxes: [InkBox]) -> InkBox? {
   needed = @pending + boxes.size + scan.slack
   if needed > @buffer.size { @grow_buffer(needed.round_up(buffer_step)) }
 
@@ -56,14 +56,11 @@ fn Spans.add_outliers(edit self, boxes: [InkBox]) {
 }
 
 // Returns how many boxes stick out of each room. One that only touches an edge isn't counted.
-pub fn Spans.count_overflows(self, store: Store, rooms: [Room]) -> List<Int> {
-  var counts = List<Int>()
-  for group in rooms.chunks(planes.max_rooms) {
-    counts.extend(Gauge(group).count(store, @blocks, @buffer[..@pending])[..group.size])
-  }
-
+pub fn Spans.count_overflows(self, store: Store, gauge: Gauge) -> List<Int> {
+  var counts = gauge.count_spans(@buffer[..@pending])
+  gauge.count_blocks(store, @blocks, edit counts)
   for box in @outliers {
-    for index, room in rooms {
+    for index, room in gauge.rooms {
       counts[index] += Int((box.top > room.above) | (box.bottom < -room.below))
     }
   }

@@ -1,10 +1,11 @@
 import random
+import ./planes { Room }
 
 fn counts(lines: [List<InkBox>], rooms: [Room]) -> List<Int> {
   var spans = Spans.new(), store = Store.new()
   for line in lines { _ = spans.add(edit store, line) }
 
-  spans.count_overflows(store, rooms)
+  spans.count_overflows(store, Gauge(rooms))
 }
 
 fn plain_counts(lines: [List<InkBox>], rooms: [Room]) -> List<Int> {

@@ -1,11 +1,13 @@
 // Holds the measurements of all the lines that one component shows in one language.
 
+import hint
 import ./cell { Cell, Component, Setting }
 import ./ink { InkBox }
-import ./line { Line }
-import ./planes { Room, Store }
+import ./line { Excess, Line }
+import ./planes { Gauge, Room, Store }
+import ./records { Records }
 import ./spans { Spans }
-import ./units { Reach, UnitsPerEm }
+import ./units { FontUnits, Length, Pixels, Reach, UnitsPerEm }
 
 // Names one language in one component.
 pub data Slot { language: Text, component: Text }
@@ -16,44 +18,63 @@ pub fn Slot.new(language: Str, component: Str) -> Slot { Slot { language, compon
 pub data Overflows { lines: Int, glyphs: Int }
 
 // The ink of the lines that are measured in the same font units.
-type FontInk { bounds: InkBox, lines: Spans = Spans.new(), glyphs: Spans = Spans.new() }
+type FontInk { bounds: InkBox, widest: FontUnits = 0, glyphs: Spans = Spans.new() }
+
+fn FontInk.reach(self, units_per_em: UnitsPerEm) -> Reach {
+  Reach { ..Reach.of_line(@bounds, units_per_em), width: Length { units: @widest, units_per_em } }
+}
 
 pub type Translation {
   pub readonly slot: Slot,
   pub readonly component: Component,
-  pub readonly lines: List<Line> = [],
-  reach: Reach = Reach {},
   fonts: Map<UnitsPerEm, FontInk> = Map(),
+  last_font: Size = 0,
+  records: Records = Records(),
+  lines: ProofOnly<List<Line>> = proof_only([]),
 }
-  claim every line in @lines { @reach.covers(line.reach()) }
+  tested claim every line in @lines { @cell().reach.covers(line.reach()) }
 
 pub fn Translation.new(language: Str, take component: Component) -> Translation {
   Translation { slot: Slot(language, component.name), component }
 }
 
-pub fn Translation.add_line(
+pub inline fn Translation.add_line(
   edit self,
   edit store: Store,
   key: Size,
   units_per_em: UnitsPerEm,
   glyphs: [InkBox],
 ) {
-  edit font = @fonts.get(units_per_em) else {
-    // A blank line needs no room, and doesn't put its font in use.
-    @fonts[units_per_em] = FontInk { bounds: ink.bounds(glyphs) else return }
-    return @add_line(edit store, key, units_per_em, glyphs)
+  if @last_font >= @fonts.size or @fonts.key_at(@last_font) != units_per_em {
+    @last_font = find_font(edit @fonts, units_per_em, glyphs) else return
   }
 
-  bounds = font.glyphs.add(edit store, glyphs) else return
-  font.bounds = font.bounds.union(bounds)
-  _ = font.lines.add(edit store, [bounds])
-
+  edit font = @fonts.value_at(@last_font)
+  bounds = font.glyphs.add(edit store, glyphs) else return  // A blank line needs no room.
   line = Line { key, bounds, units_per_em }
-  @reach = @reach.union(line.reach())
-  @lines.push(line)
+  font.bounds = font.bounds.union(bounds)
+  font.widest = max(font.widest, line.reach().width.units)
+
+  @records.add(line.record(@last_font, @component.design.font_size, @component.max_width))
+  @lines = proof_only(@lines + [line])
 }
 
-pub fn Translation.cell(self) -> Cell { Cell { component: @component, reach: @reach } }
+// Returns a font's position. A new font is only added for a line that has ink.
+fn find_font(
+  edit fonts: Map<UnitsPerEm, FontInk>,
+  units_per_em: UnitsPerEm,
+  glyphs: [InkBox],
+) -> Size? {
+  hint.no_inline()
+  if fonts.position(units_per_em) is some(position) { return position }
+  fonts.position_or_insert(units_per_em, FontInk { bounds: try ink.bounds(glyphs) })
+}
+
+pub fn Translation.cell(self) -> Cell {
+  var reach = Reach {}
+  for units_per_em, font in @fonts { reach = reach.union(font.reach(units_per_em)) }
+  Cell { component: @component, reach }
+}
 
 // Whether a setting keeps to the component's limits, and shows all of every line.
 pub spec fn Translation.is_safe(self, setting: Setting) -> Bool {
@@ -67,13 +88,30 @@ pub fn Translation.ink_bounds(self) -> Map<UnitsPerEm, InkBox> {
 
 pub fn Translation.count_overflows(self, store: Store, candidates: [Setting]) -> List<Overflows> {
   var totals = List.filled(candidates.size, Overflows { lines: 0, glyphs: 0 })
-  for units_per_em, font in @fonts {
-    rooms = candidates.map(candidate => room_of(candidate, units_per_em))
-    for index, count in font.lines.count_overflows(store, rooms) { totals[index].lines += count }
-    for index, count in font.glyphs.count_overflows(store, rooms) { totals[index].glyphs += count }
+  for font in 0..@fonts.size {
+    glyphs = @fonts.value_at(font).glyphs
+    gauge = Gauge(candidates.map(candidate => room_of(candidate, @fonts.key_at(font))))
+    for index, count in gauge.count_spans(@records.spans(font)) { totals[index].lines += count }
+    for index, count in glyphs.count_overflows(store, gauge) { totals[index].glyphs += count }
+  }
+
+  for record in @records.large {
+    units_per_em = @fonts.key_at(record.font)
+    for index, candidate in candidates {
+      totals[index].lines += Int(record.overflows(candidate, units_per_em))
+    }
   }
 
   totals
+}
+
+// Passes on the key and the excess of each line that the design would clip on a baseline, in order.
+pub inline fn Translation.each_clipped_line(self, baseline: Pixels, visit: fn(Size, Excess)) {
+  design = Setting { ..@component.design, baseline }
+  rooms = @fonts.map((units_per_em, _) => room_of(design, units_per_em))
+  @records.each_clipped(rooms, record => {
+    visit(record.key, record.excess(design, @fonts.key_at(record.font)))
+  })
 }
 
 // Edges are whole numbers, so rounding the room down doesn't change which of them are inside it.
