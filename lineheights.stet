@@ -85,15 +85,12 @@ pub simd fn Catalog.add_line(
   glyphs: [InkBox],
 ) fails UnknownSlot {
   // The glyphs are seldom in the cache, so they're fetched while the names are looked up.
-  for step in 0..24 { glyphs.prefetch(4 * step) }
+  for step in 0..8 { glyphs.prefetch(4 * step) }
 
-  next = @recent.key + 1
-  known = if @keys.is_at(key, next) { next } else { @keys.find(key, @recent.key) }
-  guess = if known is some(number) { @recent.component_of_key[number] } else { 0 }
-  (language, component) = @numbers_of(slot, guess)
-
-  if known is none { @recent.component_of_key.push(component) }
-  @recent.key = known else @keys.add(key)
+  guessed = @guess_key(key)
+  likely_component = if guessed is some(number) { @recent.component_of_key[number] } else { 0 }
+  (language, component) = @numbers_of(slot, likely_component)
+  @recent.key = guessed else @add_key(key, component)
   @recent.language = language
   edit target = @translations[component * @languages.count() + language]
   target.add_line(edit @store, @recent.key, units_per_em, glyphs)
@@ -129,6 +126,18 @@ pub fn Catalog.recommend(self) -> Map<Slot, Advice> {
   }
 
   plan
+}
+
+// A line usually starts the next string, or else goes on with the last one.
+inline fn Catalog.guess_key(self, key: Str) -> Size? {
+  last = @recent.key
+  if @keys.is_at(key, last + 1) { last + 1 } else if @keys.is_at(key, last) { last } else { none }
+}
+
+fn Catalog.add_key(edit self, key: Str, component: Size) -> Size {
+  number = @keys.add(key)
+  @recent.component_of_key.grow_to(@keys.count(), component)
+  number
 }
 
 fn Catalog.index_of(self, slot: Slot) -> Size {

@@ -1,25 +1,109 @@
 // Numbers the names of languages, components or keys, in the order that they're first seen.
 
-pub type Names { texts: Set<Text> = Set() }
+import hint
+import masks
+
+// The names are end to end in `joined`, so that going through them in order reads memory in order.
+// Name n runs from starts[n] to starts[n + 1].
+pub type Names {
+  joined: Text = "",
+  starts: List<Size> = [0],
+  by_hash: Map<u32, Size> = Map(),    // The first name that had each hash.
+  collided: Map<Text, Size> = Map(),  // The few others.
+}
 
 pub fn Names.new() -> Names { Names {} }
 
-pub fn Names.count(self) -> Size { @texts.size }
+pub inline fn Names.count(self) -> Size { @starts.size - 1 }
 
-pub fn Names.text_of(self, number: Size) -> Str { @texts.key_at(number) }
+pub inline fn Names.text_of(self, number: Size) -> Str {
+  @joined[@starts[number]..@starts[number + 1]]
+}
 
 // Whether a name has this number. That's much quicker than looking it up.
 pub inline fn Names.is_at(self, name: Str, number: Size) -> Bool {
-  number < @texts.size and @text_of(number) == name
+  number < @count() and are_equal(@joined.bytes[@starts[number]..@starts[number + 1]], name)
 }
 
 // Returns a name's number. The guess only affects how long that takes.
 pub inline fn Names.find(self, name: Str, guess: Size) -> Size? {
-  if @is_at(name, guess) { guess } else { try @texts.position(name) }
+  if @is_at(name, guess) { guess } else { @look_up(name) }
+}
+
+fn Names.look_up(self, name: Str) -> Size? {
+  hint.no_inline()
+  number: Size = try @by_hash.get(hash(name))
+  if @is_at(name, number) { number } else { try @collided.get(name) }
 }
 
 // Returns a name's number, after giving it the next one if it's new.
 pub fn Names.add(edit self, name: Str) -> Size {
-  if @texts.add(name) { return @texts.size - 1 }
-  @texts.position(name) else panic("a name that wasn't added was there already")
+  hint.no_inline()
+  next = @count()
+  first = @by_hash.get_or_insert(hash(name), next)
+  number = if first == next or @is_at(name, first) {
+    first
+  } else {
+    @collided.get_or_insert(name, next)
+  }
+
+  if number == next {
+    @joined.add(name)
+    @starts.push(@joined.size)
+  }
+
+  number
+}
+
+fn hash(name: [u8]) -> u32 {
+  var state = u64(name.size), at: Size = 0
+  while at + 8 < name.size {
+    state = mix(state ^ name.load_le64(at))
+    at += 8
+  }
+
+  last = if name.size >= 8 { name.load_le64(name.size - 8) } else { name.load_le64_padded() }
+  u32.wrap(mix(state ^ last))
+}
+
+inline fn mix(word: u64) -> u64 {
+  odd: u64 = 0x9e37_79b9_7f4a_7c15
+  (word *% odd) ^ word.mul_high(odd)
+}
+
+// Names vary in size at random, and `==` branches on that. Here pieces of a fixed size overlap as
+// much as they need to, so that most names take the same path.
+inline fn are_equal(a: [u8], b: [u8]) -> Bool {
+  if a.size != b.size { return false }
+  if a.size >= 16 {
+    return if a.size <= 64 { match_by_16(a, b) } else { a == b }
+  }
+
+  if a.size >= 4 { return match_by_4(a, b) }
+  a.is_empty()
+    or (a[0] == b[0] and a[a.size / 2] == b[a.size / 2] and a[a.size - 1] == b[a.size - 1])
+}
+
+inline fn match_by_4(a: [u8], b: [u8]) -> Bool {
+  require 4 <= a.size <= 16, b.size == a.size
+
+  var difference: u32 = 0
+  for piece in 0..4 {
+    at = min(4 * piece, a.size - 4)
+    difference |= a.load_le32(at) ^ b.load_le32(at)
+  }
+
+  difference == 0
+}
+
+inline fn match_by_16(a: [u8], b: [u8]) -> Bool {
+  require 16 <= a.size <= 64, b.size == a.size
+
+  var differences = [u8(0); 16]
+  for piece in 0..4 {
+    at = min(16 * piece, a.size - 16)
+    for k in 0..16 { differences[k] |= a[at + k] ^ b[at + k] }
+  }
+
+  masks.bitmask_x16(k => differences[k] == 0) == 0xffff
 }

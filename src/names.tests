@@ -23,3 +23,13 @@ test "a name isn't mistaken for one that differs in any one byte" {
     }
   }
 }
+
+test "names with the same hash keep their own numbers" {
+  (first, second) = ("k28230", "k63646")
+  expect hash(first) == hash(second)
+
+  var names = Names()
+  expect names.add(first) == 0 and names.find(second, 0) is none
+  expect [names.add(second), names.add(first), names.add(second)] == [1, 0, 1]
+  expect names.find(first, 1) == 0 and names.find(second, 0) == 1
+}

@@ -6,6 +6,7 @@ import ./planes { Span, span_of }
 // A scan may write this far past the last span.
 pub const slack = 8
 
+type Lane = u8 where it < 8
 type Lanes = [i32; 8]
 
 // A box in each lane. A line's extremes start inside out, and stay so if it has no ink.
@@ -19,8 +20,8 @@ type Edges {
 // For each mask of blank lanes, the other lanes in order.
 const inked_lanes = list_inked_lanes()
 
-fn list_inked_lanes() -> [[u8; 8]; 256] {
-  var lists = [[u8(0); 8]; 256]
+fn list_inked_lanes() -> [[Lane; 8]; 256] {
+  var lists: [[Lane; 8]; 256] = [[0; 8]; 256]
   for mask, edit list in lists {
     var count = 0
     for lane in 0..8 {
@@ -40,14 +41,23 @@ pub inline fn measure(glyphs: [InkBox], edit spans: [Span]) -> (InkBox, Size)? {
   if glyphs.is_empty() { return none }
   var extremes = Edges {}, count: Size = 0, at: Size = 0
   while at + 8 < glyphs.size {
+    prefetch_after(glyphs, at)
     count += extremes.widen(gather(glyphs, k => at + k), 8, edit spans[count..count + 8])
     at += 8
   }
 
   // The last glyph fills up the last group, which saves a branch that would be hard to predict.
+  prefetch_after(glyphs, at)
   group = gather(glyphs, k => min(at + k, glyphs.size - 1))
   count += extremes.widen(group, glyphs.size - at, edit spans[count..count + 8])
   (try extremes.bounds(), count)
+}
+
+// A caller's glyphs are seldom in the cache. Going past the end of this line is harmless, and tends
+// to fetch a later one.
+inline fn prefetch_after(glyphs: [InkBox], at: Size) {
+  glyphs.prefetch(at + 96)
+  glyphs.prefetch(at + 100)
 }
 
 // Puts eight glyphs in eight lanes. Each step is one that a vector can do within its two halves.
@@ -79,12 +89,17 @@ inline fn Edges.widen(edit self, group: Edges, size: Int, edit spans: [Span]) ->
   var all: [Span; 8] = [0; 8], blanks: Lanes = [0; 8]
   for k in 0..8 {
     is_blank = (group.left[k] == group.right[k]) & (group.bottom[k] == group.top[k])
-    @left[k] = min(@left[k], if is_blank { i32.max_value() } else { group.left[k] })
-    @bottom[k] = min(@bottom[k], if is_blank { i32.max_value() } else { group.bottom[k] })
-    @right[k] = max(@right[k], if is_blank { i32.min_value() } else { group.right[k] })
-    @top[k] = max(@top[k], if is_blank { i32.min_value() } else { group.top[k] })
-    all[k] = span_of(group.bottom[k], group.top[k])
     blanks[k] = if is_blank { -1 } else { 0 }
+    all[k] = span_of(group.bottom[k], group.top[k])
+  }
+
+  // These limits leave an inked glyph's edges alone, and turn a blank one's fully inside out.
+  for k in 0..8 {
+    (floor, ceiling) = (blanks[k] ^ i32.min_value(), blanks[k] ^ i32.max_value())
+    @left[k] = min(@left[k], max(group.left[k], floor))
+    @bottom[k] = min(@bottom[k], max(group.bottom[k], floor))
+    @right[k] = max(@right[k], min(group.right[k], ceiling))
+    @top[k] = max(@top[k], min(group.top[k], ceiling))
   }
 
   var mask: u32 = 0, packed: [Span; 8] = [0; 8]
@@ -92,7 +107,7 @@ inline fn Edges.widen(edit self, group: Edges, size: Int, edit spans: [Span]) ->
     mask |= if blanks[k] < 0 { u32(1) << k } else { 0 }
   }
 
-  for k in 0..8 { packed[k] = all[Int(inked_lanes[Int(mask & 255)][k] & 7)] }
+  for k in 0..8 { packed[k] = all[Int(inked_lanes[Int(mask & 255)][k])] }
   for k in 0..8 { spans[k] = packed[k] }
   (~mask & ((u32(1) << size) - 1)).count_ones()
 }
