@@ -4,6 +4,7 @@
 pub module
 
 import graph { UnionFind }
+import parallel
 import ./src/advice
 import ./src/cell
 import ./src/culprits
@@ -120,9 +121,10 @@ pub fn Catalog.recommend(self) -> Map<Slot, Advice> {
     rows.get_or_insert(row, []).push(@translations[index])
   }
 
+  answers = parallel.filled_by(rows.size, row => advice.for_row(rows.value_at(row), @keys))
   var plan = Map<Slot, Advice>()
-  for _, members in rows {
-    for index, answer in advice.for_row(members, @keys) { plan[members[index].slot] = answer }
+  for row, row_answers in take answers {
+    for index, answer in take row_answers { plan[rows.value_at(row)[index].slot] = answer }
   }
 
   plan

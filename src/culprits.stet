@@ -18,7 +18,9 @@ pub fn of_row(members: [read Translation], baseline: Pixels, keys: Names) -> Lis
   for number, member in members { add_suspects(edit suspects, number, member, baseline) }
 
   suspects.sort_by_int(suspect => -suspect.excess.total())
-  suspects.map(suspect => {
+  List.filled_by(suspects.size, index => {
+    if suspects.get(index + 8) is some(coming) { keys.prefetch(coming.key) }
+    suspect = suspects[index]
     Culprit {
       slot: members[suspect.member].slot,
       key: keys.text_of(suspect.key),

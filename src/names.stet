@@ -20,6 +20,11 @@ pub inline fn Names.text_of(self, number: Size) -> Str {
   @joined[@starts[number]..@starts[number + 1]]
 }
 
+pub inline fn Names.prefetch(self, number: Size) {
+  @joined.bytes.prefetch(@starts[number])
+  @joined.bytes.prefetch(@starts[number + 1])
+}
+
 // Whether a name has this number. That's much quicker than looking it up.
 pub inline fn Names.is_at(self, name: Str, number: Size) -> Bool {
   number < @count() and are_equal(@joined.bytes[@starts[number]..@starts[number + 1]], name)

@@ -67,6 +67,8 @@ pub inline fn Records.each_clipped(self, rooms: [Room], visit: fn(Record)) {
   for font, room in rooms.first_items(packed_fonts) { limits[font] = room }
 
   for group in @words.chunks(64) {
+    for step in 0..8 { group.prefetch(64 + 8 * step) }
+
     // Which lines are clipped is hard to predict, so they're marked without a branch.
     var marks: u64 = 0
     for word in reverse group {
