@@ -104,16 +104,14 @@ inline fn swap_bits<n>(edit rows: [Plane; n], apart: Int, shift: Int, mask: u32)
 // The font units that a line box has above and below its baseline.
 pub data Room { above: Size, below: Size }
 
-// For each bit of a limit, `zeros` has all ones if that bit is zero.
-type Limit { units: Size, zeros: [u32; 16] }
+// Four limits for one side, which are compared together. For each bit of each limit, this has all
+// ones if that bit is zero. `ends` has all ones if the limit has no bits from there up.
+type Quartet { zeros: [[u32; 4]; 16], ends: [[u32; 4]; 17] }
+
 type LimitIndex = u8 where it < max_rooms
 
 // The rooms that are tried in one pass. They often have a side in common, which is compared once.
-type Pass {
-  above: List<Limit> = [],
-  below: List<Limit> = [],
-  rooms: List<(LimitIndex, LimitIndex)> = [],
-}
+type Pass { above: List<Quartet>, below: List<Quartet>, rooms: List<(LimitIndex, LimitIndex)> }
 
 const max_rooms = 32
 
@@ -122,20 +120,38 @@ pub type Gauge { pub readonly rooms: List<Room>, passes: List<Pass> }
 
 pub fn Gauge.new(take rooms: List<Room>) -> Gauge {
   passes = rooms.chunks(max_rooms).map(group => {
-    var above = List<Limit>(), below = List<Limit>()
+    var above = List<u16>(), below = List<u16>()
     pairs = group.map(room => (index_of(edit above, room.above), index_of(edit below, room.below)))
-    Pass { above, below, rooms: pairs }
+    Pass { above: quartets_of(above), below: quartets_of(below), rooms: pairs }
   })
 
   Gauge { rooms, passes }
 }
 
-fn index_of(edit limits: List<Limit>, units: Size) -> LimitIndex {
-  if limits.find_where(limit => limit.units == units) is some(index) { return u8(index) }
-  var zeros = [u32(0); 16]
-  for bit in 0..16 { zeros[bit] = u32.wrap(((units >> bit) & 1) - 1) }
-  limits.push(Limit { units, zeros })
+fn index_of(edit limits: List<u16>, units: Size) -> LimitIndex {
+  // No span passes 16 bits, so any more room than that makes no difference.
+  limit = u16(min(units, 0xffff))
+  if limits.find(limit) is some(index) { return u8(index) }
+  limits.push(limit)
   u8(limits.size - 1)
+}
+
+simd fn quartets_of(take limits: List<u16>) -> List<Quartet> {
+  limits.grow_to(limits.size.round_up(4), 0)
+  List.filled_by(limits.size / 4, index => {
+    var rest = [u32(0); 4], quartet = Quartet { zeros: [[0; 4]; 16], ends: [[0xffff_ffff; 4]; 17] }
+    for k in 0..4 { rest[k] = limits[4 * index + k] }
+    for bit in 0..16 {
+      for k in 0..4 { quartet.zeros[bit][k] = (rest[k] & 1) -% 1 }
+      for k in 0..4 {
+        quartet.ends[bit][k] = if rest[k] == 0 { 0xffff_ffff } else { 0 }
+      }
+
+      for k in 0..4 { rest[k] >>= 1 }
+    }
+
+    quartet
+  })
 }
 
 // The count for so many blocks fits in 32 bits.
@@ -143,22 +159,23 @@ const batch_size = 1 << 16
 
 // Returns how many of the spans stick out of each room.
 pub fn Gauge.count_spans(self, spans: [Span]) -> List<Int> {
-  var scratch = Store.new(), counts = List.filled(@rooms.size, 0)
+  var scratch = Store.new()
   blocks = spans.chunks(block_size).map(group => {
     var padded: [Span; block_size] = [0; block_size]
     padded[..group.size].copy_from(group)
     scratch.add(padded)
   })
 
-  @count_blocks(scratch, blocks, edit counts)
-  counts
+  @count_blocks(scratch, blocks)
 }
 
-// Adds the spans that stick out of each room to its count.
-pub fn Gauge.count_blocks(self, store: Store, blocks: [Block], edit counts: [Int]) {
+pub fn Gauge.count_blocks(self, store: Store, blocks: [Block]) -> List<Int> {
+  var counts = List.filled(@rooms.size, 0)
   for batch in blocks.chunks(batch_size) {
     for index, pass in @passes { pass.count(store, batch, edit counts[index * max_rooms..]) }
   }
+
+  counts
 }
 
 simd fn Pass.count(self, store: Store, blocks: [Block], edit counts: [Int]) {
@@ -167,20 +184,27 @@ simd fn Pass.count(self, store: Store, blocks: [Block], edit counts: [Int]) {
   var totals: [Plane; max_rooms] = [[0; 16]; max_rooms]
   var too_tall: [Plane; max_rooms] = [[0; 16]; max_rooms]
   var too_deep: [Plane; max_rooms] = [[0; 16]; max_rooms]
-  for index, block in blocks {
-    // A slot's blocks are scattered among those of other slots.
-    if blocks.get(index + 2) is some(ahead) {
-      coming = store.planes(ahead)
-      for plane in 0..coming.size { coming.prefetch(plane) }
-    }
+  for block in blocks.first_items(2) {
+    coming = store.planes(block)
+    for plane in 0..coming.size { coming.prefetch(plane) }
+  }
 
+  for index, block in blocks {
     planes = store.planes(block)
-    for i, limit in @above { too_tall[i] = limit.passed_by(planes[..block.above_bits]) }
-    for i, limit in @below { too_deep[i] = limit.passed_by(planes[block.above_bits..]) }
-    for i, (above, below) in @rooms {
-      for k in 0..16 {
-        totals[i][k] +%= u32((too_tall[above][k] | too_deep[below][k]).count_ones())
-      }
+    compare(planes[..block.above_bits], @above, edit too_tall)
+    compare(planes[block.above_bits..], @below, edit too_deep)
+
+    // A slot's blocks are scattered among those of other slots. One is fetched a plane at a time,
+    // so that the waiting overlaps the work.
+    coming = store.planes(blocks[min(index + 2, blocks.size - 1)])
+    for plane in @rooms.size..coming.size { coming.prefetch(plane) }
+    for i in 0..@rooms.size {
+      if i < coming.size { coming.prefetch(i) }
+      (above, below) = @rooms[i]
+      (tall, deep) = (too_tall[above], too_deep[below])
+      var total = totals[i]
+      for k in 0..16 { total[k] +%= u32((tall[k] | deep[k]).count_ones()) }
+      totals[i] = total
     }
   }
 
@@ -191,20 +215,25 @@ simd fn Pass.count(self, store: Store, blocks: [Block], edit counts: [Int]) {
   }
 }
 
-// Returns a bit for each number that's greater than the limit. Going up from the lowest bit, each
-// one that differs from the limit's overrules those before it.
-inline fn Limit.passed_by(self, planes: [Plane]) -> Plane {
-  require planes.size <= 16
+// For each limit, sets a bit for each number that's greater. Going up from the lowest bit, each one
+// that differs from the limit's overrules those before it.
+inline fn compare(planes: [Plane], quartets: [Quartet], edit results: [Plane; max_rooms]) {
+  require planes.size <= 16, quartets.size <= max_rooms / 4
 
-  var greater: Plane = [0; 16]
-  if @units >> planes.size == 0 {
+  for index, quartet in quartets {
+    var greater: [Plane; 4] = [[0; 16]; 4]
     for bit, plane in planes {
-      zero = @zeros[bit]
-      for k in 0..16 {
-        greater[k] = (greater[k] & plane[k]) | (zero & (greater[k] | plane[k]))
+      for n in 0..4 {
+        zero = quartet.zeros[bit][n]
+        for k in 0..16 {
+          greater[n][k] = (greater[n][k] & plane[k]) | (zero & (greater[n][k] | plane[k]))
+        }
       }
     }
-  }
 
-  greater
+    for n in 0..4 {
+      is_in_range = quartet.ends[planes.size][n]
+      for k in 0..16 { results[4 * index + n][k] = greater[n][k] & is_in_range }
+    }
+  }
 }

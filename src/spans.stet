@@ -55,10 +55,20 @@ fn Spans.add_outliers(edit self, boxes: [InkBox]) {
   @outliers.append(boxes.filter(box => not box.is_blank()))
 }
 
+// The boxes are counted as some equal parts and the rest, so that cores can share the work. A part
+// has to be a few blocks to repay handing it over, and only a very large slot gets more than three.
+pub fn Spans.part_count(self) -> Size { max(min(@blocks.size / 4, 3), @blocks.size / 256) }
+
+fn Spans.part_size(self) -> Size { @blocks.size / max(@part_count(), 1) }
+
 // Returns how many boxes stick out of each room. One that only touches an edge isn't counted.
-pub fn Spans.count_overflows(self, store: Store, gauge: Gauge) -> List<Int> {
-  var counts = gauge.count_spans(@buffer[..@pending])
-  gauge.count_blocks(store, @blocks, edit counts)
+pub fn Spans.count_part(self, store: Store, gauge: Gauge, part: Size) -> List<Int> {
+  gauge.count_blocks(store, @blocks.chunk(part, @part_size()))
+}
+
+pub fn Spans.count_rest(self, store: Store, gauge: Gauge) -> List<Int> {
+  var counts = gauge.count_blocks(store, @blocks[@part_count() * @part_size()..])
+  for index, count in gauge.count_spans(@buffer[..@pending]) { counts[index] += count }
   for box in @outliers {
     for index, room in gauge.rooms {
       counts[index] += Int((box.top > room.above) | (box.bottom < -room.below))

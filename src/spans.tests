@@ -5,7 +5,13 @@ fn counts(lines: [List<InkBox>], rooms: [Room]) -> List<Int> {
   var spans = Spans.new(), store = Store.new()
   for line in lines { _ = spans.add(edit store, line) }
 
-  spans.count_overflows(store, Gauge(rooms))
+  gauge = Gauge(rooms)
+  var totals = spans.count_rest(store, gauge)
+  for part in 0..spans.part_count() {
+    for index, count in spans.count_part(store, gauge, part) { totals[index] += count }
+  }
+
+  totals
 }
 
 fn plain_counts(lines: [List<InkBox>], rooms: [Room]) -> List<Int> {

@@ -1,6 +1,7 @@
 // Holds the measurements of all the lines that one component shows in one language.
 
 import hint
+import parallel
 import ./cell { Cell, Component, Setting }
 import ./ink { InkBox }
 import ./line { Excess, Line }
@@ -91,8 +92,20 @@ pub fn Translation.count_overflows(self, store: Store, candidates: [Setting]) ->
   for font in 0..@fonts.size {
     glyphs = @fonts.value_at(font).glyphs
     gauge = Gauge(candidates.map(candidate => room_of(candidate, @fonts.key_at(font))))
-    for index, count in gauge.count_spans(@records.spans(font)) { totals[index].lines += count }
-    for index, count in glyphs.count_overflows(store, gauge) { totals[index].glyphs += count }
+
+    // The first job counts the lines, and each of the others a part of the glyphs.
+    jobs = parallel.filled_by(1 + glyphs.part_count(), job => {
+      if job > 0 {
+        return (List<Int>(), glyphs.count_part(store, gauge, job - 1))
+      }
+
+      (gauge.count_spans(@records.spans(font)), glyphs.count_rest(store, gauge))
+    })
+
+    for (line_counts, glyph_counts) in jobs {
+      for index, count in line_counts { totals[index].lines += count }
+      for index, count in glyph_counts { totals[index].glyphs += count }
+    }
   }
 
   for record in @records.large {
