@@ -159,6 +159,13 @@ const batch_size = 1 << 16
 
 // Returns how many of the spans stick out of each room.
 pub fn Gauge.count_spans(self, spans: [Span]) -> List<Int> {
+  // It's quicker to look at a few spans than to make a block of them.
+  if spans.size * @rooms.size <= block_size {
+    return @rooms.map(room => {
+      spans.count(span => (span & 0xffff > room.above) | (span >> 16 > room.below))
+    })
+  }
+
   var scratch = Store.new()
   blocks = spans.chunks(block_size).map(group => {
     var padded: [Span; block_size] = [0; block_size]

@@ -48,6 +48,9 @@ fn Spans.store_blocks(edit self, edit store: Store) {
     @pending -= block_size
     @blocks.push(store.add(@buffer[@pending..@pending + block_size]))
   }
+
+  // This gives back the room that a very long line took.
+  if @buffer.size > 8 * block_size { @buffer = @buffer[..block_size] }
 }
 
 fn Spans.add_outliers(edit self, boxes: [InkBox]) {
