@@ -28,7 +28,7 @@ pub fn for_row(members: [read Translation], keys: Names) -> List<Advice> {
 fn verdicts(members: [read Translation]) -> List<Verdict> {
   require not members.is_empty()
   claim result.size == members.size
-  tested claim every i, verdict in result {
+  claim every i, verdict in result {
     if verdict is :fits(setting) { members[i].is_safe(setting) }
   }
 
@@ -50,6 +50,8 @@ fn verdicts(members: [read Translation]) -> List<Verdict> {
     baseline = row.least_baseline(cells)
     return cells.map(cell => Verdict.needs(least_limits(cell, baseline)))
   }
+
+  prove every i in 0..members.size { members[i].is_safe(settings[i]) }
 
   settings.map(setting => Verdict.fits(setting))
 }

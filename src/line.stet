@@ -67,7 +67,9 @@ pub inline fn Record.excess(self, setting: Setting, units_per_em: UnitsPerEm) ->
 }
 
 // A line has an excess exactly when it would be clipped.
-tested claim every line: Line, setting: Setting, max_width: Pixels?, font: Size {
-  (line.record(font, setting.font_size, max_width).excess(setting, line.units_per_em).total() == 0)
+pub proof fn excess_means_clipped(line: Line, font: Size, setting: Setting, max_width: Pixels?) {
+  spec record = line.record(font, setting.font_size, max_width)
+
+  claim (record.excess(setting, line.units_per_em).total() == 0)
     == line.is_inside(setting, max_width)
 }

@@ -50,7 +50,7 @@ fn Spans.store_blocks(edit self, edit store: Store) {
   }
 
   // This gives back the room that a very long line took.
-  if @buffer.size > 8 * block_size { @buffer = @buffer[..block_size] }
+  if @buffer.size > 8 * block_size { @buffer = copy @buffer[..block_size] }
 }
 
 fn Spans.add_outliers(edit self, boxes: [InkBox]) {

@@ -22,9 +22,20 @@ pub data Overflows { lines: Int, glyphs: Int }
 type FontInk { bounds: InkBox, widest: FontUnits = 0, glyphs: Spans = Spans.new() }
 
 fn FontInk.reach(self, units_per_em: UnitsPerEm) -> Reach {
+  claim every line: Line {
+    if line.units_per_em == units_per_em and @holds(line) { result.covers(line.reach()) }
+  }
+
   Reach { ..Reach.of_line(@bounds, units_per_em), width: Length { units: @widest, units_per_em } }
 }
 
+spec fn FontInk.holds(self, line: Line) -> Bool {
+  line.bounds.top <= @bounds.top
+    and line.bounds.bottom >= @bounds.bottom
+    and line.reach().width.units <= @widest
+}
+
+// Only the claims see `lines`, which has every inked line that was added.
 pub type Translation {
   pub readonly slot: Slot,
   pub readonly component: Component,
@@ -33,7 +44,9 @@ pub type Translation {
   records: Records = Records(),
   lines: ProofOnly<List<Line>> = proof_only([]),
 }
-  tested claim every line in @lines { @cell().reach.covers(line.reach()) }
+  claim every line in @lines {
+    @fonts.get(line.units_per_em) is some(font) and font.holds(line)
+  }
 
 pub fn Translation.new(language: Str, take component: Component) -> Translation {
   Translation { slot: Slot(language, component.name), component }
@@ -72,8 +85,16 @@ fn find_font(
 }
 
 pub fn Translation.cell(self) -> Cell {
+  claim result.component == @component
+  claim every line in @lines { result.reach.covers(line.reach()) }
+
   var reach = Reach {}
-  for units_per_em, font in @fonts { reach = reach.union(font.reach(units_per_em)) }
+  for units_per_em, font in @fonts {
+    invariant every line in @lines { _rest.has(line.units_per_em) or reach.covers(line.reach()) }
+
+    reach = reach.union(font.reach(units_per_em))
+  }
+
   Cell { component: @component, reach }
 }
 
