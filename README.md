@@ -81,16 +81,19 @@ The proofs are about calls that return, and don't rule out a panic.
 
 ## What's only tested
 - The vector code that finds bounds and counts overflows is compared with plain scans, including at the ends of the 16-bit and 32-bit ranges.
-- Filing lines under slots, joining rows, picking the best setting, naming culprits and the figures in `:needs` are checked on random portals, against a model that tries every setting on every glyph (tests/model.tests).
+- Filing lines under slots and keys, packing them, joining rows, picking the best setting, naming culprits and the figures in `:needs` are checked on random portals, against a model that tries every setting on every glyph (tests/model.tests).
 
 Ranges are checked at run time, where you make a value. An `InkBox` that's inside out, a baseline outside its line or a design outside its own limits panics there.
 
 ## Speed
-`stet build bench/main.stet -o tmp/bench && tmp/bench 100000` times twelve languages of 100,000 strings each, which is 35 million glyphs. On one core with AVX2:
+`stet build bench/main.stet -o tmp/bench && tmp/bench 100000 10` checks a made-up portal ten times. It has twelve languages of 100,000 strings each in 200 components, which is 1.5 million lines and 42 million glyphs. One check takes about this long with AVX-512, and a little longer with AVX2:
 
-| Work | Time |
-|-|-:|
-| Finding every line's bounds | 33 ms |
-| Adding every line to a catalog | 360 ms |
-| Counting overflows at 16 spacings | 35 ms |
-| Recommending 600 settings | 60 ms |
+| Work | One core | Four cores |
+|-|-:|-:|
+| Adding every line to a catalog | 190 ms | 190 ms |
+| Each slot's bounds, and its overflows at 32 spacings | 35 ms | 25 ms |
+| Recommending 2,400 settings with all their culprits, and freeing everything | 70 ms | 35 ms |
+
+It needs about 245 MB beside the caller's own data. A catalog keeps about three bytes for each inked glyph, eight for each line, and one copy of each key.
+
+Lines can be added in any order, but it's quickest to add one language at a time, with the keys in the same order for each. `count_overflows` and `recommend` use idle cores, and give the same answers on any number. Set `STET_CORES=1` to keep to one.
