@@ -1,6 +1,5 @@
 // Numbers the names of languages, components or keys, in the order that they're first seen.
 
-import hint
 import masks
 
 // The names are end to end in `joined`, so that going through them in order reads memory in order.
@@ -36,14 +35,12 @@ pub inline fn Names.find(self, name: Str, guess: Size) -> Size? {
 }
 
 fn Names.look_up(self, name: Str) -> Size? {
-  hint.no_inline()
   number: Size = try @by_hash.get(hash(name))
   if @is_at(name, number) { number } else { try @collided.get(name) }
 }
 
 // Returns a name's number, after giving it the next one if it's new.
 pub fn Names.add(edit self, name: Str) -> Size {
-  hint.no_inline()
   next = @count()
   first = @by_hash.get_or_insert(hash(name), next)
   number = if first == next or @is_at(name, first) {

@@ -1,6 +1,5 @@
 // Keeps the vertical spans of many boxes, and counts those that overflow a line box.
 
-import hint
 import ./ink { InkBox }
 import ./planes { Block, Gauge, Span, Store, block_size }
 import ./scan
@@ -36,14 +35,12 @@ pub inline fn Spans.add(edit self, edit store: Store, boxes: [InkBox]) -> InkBox
 }
 
 fn Spans.grow_buffer(edit self, size: Size) {
-  hint.no_inline()
   @buffer.reserve_exact(size - @buffer.size)
   @buffer.grow_to(size, 0)
 }
 
 // A count doesn't depend on order, so blocks come off the end and nothing has to move.
 fn Spans.store_blocks(edit self, edit store: Store) {
-  hint.no_inline()
   while @pending >= block_size {
     @pending -= block_size
     @blocks.push(store.add(@buffer[@pending..@pending + block_size]))
@@ -54,7 +51,6 @@ fn Spans.store_blocks(edit self, edit store: Store) {
 }
 
 fn Spans.add_outliers(edit self, boxes: [InkBox]) {
-  hint.no_inline()
   @outliers.append(boxes.filter(box => not box.is_blank()))
 }
 

@@ -1,6 +1,5 @@
 // Holds the measurements of all the lines that one component shows in one language.
 
-import hint
 import parallel
 import ./cell { Cell, Component, Setting }
 import ./ink { InkBox }
@@ -79,7 +78,6 @@ fn find_font(
   units_per_em: UnitsPerEm,
   glyphs: [InkBox],
 ) -> Size? {
-  hint.no_inline()
   if fonts.position(units_per_em) is some(position) { return position }
   fonts.position_or_insert(units_per_em, FontInk { bounds: try ink.bounds(glyphs) })
 }
