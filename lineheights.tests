@@ -162,3 +162,14 @@ test "a glyph as large as the coordinates allow is named, and gets no setting" {
   expect verdict_of(catalog, hindi) == :needs(Limits { line_height: pixels, width: pixels })
   expect culprits_of(catalog, hindi) == ["hi huge 34359738338 34359738362 68719476560"]
 }
+
+test "a mark counts wherever it is in a line, however long" {
+  size = each(101, 513, 4097, 70_000)
+  var glyphs = List.filled(size, glyph(0, 700)), catalog = portal()
+  glyphs[each(0, size / 2, size - 1)] = glyph(-300, 1100)
+  catalog.add_line(hindi, "terms", 1000, glyphs)
+  expect catalog.ink_bounds(hindi).values() == [glyph(-300, 1100)]
+  expect catalog.count_overflows(hindi, [design]) == [Overflows { lines: 1, glyphs: 1 }]
+  expect verdict_of(catalog, hindi) == fits(16, 18, 23)
+  expect culprits_of(catalog, hindi) == ["hi terms 4 0 0"]
+}

@@ -107,9 +107,13 @@ fn Line.overflowing_glyphs(self, setting: Setting) -> Int {
 fn Portal.clips(self, line: Line, setting: Setting) -> Bool {
   if line.overflowing_glyphs(setting) > 0 { return true }
   max_width = @component(line.slot).max_width else return false
+  line.is_too_wide(setting.font_size, max_width)
+}
+
+fn Line.is_too_wide(self, font_size: Int, room: Int) -> Bool {
   var xs: List<Int> = [0]
-  for glyph in line.inked() { xs.extend([Int(glyph.left), Int(glyph.right)]) }
-  xs.any(a => xs.any(b => (a - b) * setting.font_size > max_width * line.units_per_em))
+  for glyph in @inked() { xs.extend([Int(glyph.left), Int(glyph.right)]) }
+  xs.any(a => xs.any(b => (a - b) * font_size > room * @units_per_em))
 }
 
 // Returns the safe setting on a baseline that has the largest text, and then the shortest line.
@@ -216,6 +220,32 @@ test "everything fits once the limits are raised to what's needed" (seed: u32) {
   }
 
   expect portal.catalog().recommend().all((_, advice) => advice.verdict is :fits(_))
+}
+
+// Searches upward from nothing for the limits that let a slot's smallest text share its row.
+fn Portal.least_limits(self, slot: Slot) -> lineheights.Limits {
+  var baseline = 0
+  while @row_of(slot).any(member => @overflows(member, baseline, 1000)) { baseline += 1 }
+
+  var line_height = baseline
+  while @overflows(slot, baseline, line_height) { line_height += 1 }
+
+  size = @component(slot).min_font_size
+  var width = 0
+  while @lines.any(line => line.slot == slot and line.is_too_wide(size, width)) { width += 1 }
+  lineheights.Limits { line_height, width }
+}
+
+fn Portal.overflows(self, slot: Slot, baseline: Int, line_height: Int) -> Bool {
+  setting = Setting { font_size: @component(slot).min_font_size, baseline, line_height }
+  @lines.any(line => line.slot == slot and line.overflowing_glyphs(setting) > 0)
+}
+
+test "a row that can't fit is told the least limits that would do" (seed: u32) {
+  portal = if each(false, true) { untidy_portal(seed) } else { any_portal(seed) }
+  for slot, advice in portal.catalog().recommend() {
+    if advice.verdict is :needs(limits) { expect limits == portal.least_limits(slot) }
+  }
 }
 
 test "overflow counts match a plain scan" (seed: u32, extreme: Setting) {
