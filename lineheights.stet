@@ -59,7 +59,12 @@ pub type Catalog {
 }
 
 // Returns the smallest box that holds all the glyphs, or none if they're all blank.
-pub fn ink_bounds(glyphs: [InkBox]) -> InkBox? { ink.bounds(glyphs) }
+pub fn ink_bounds(glyphs: [InkBox]) -> InkBox? {
+  claim (result is not none) == ink.has_ink(glyphs)
+  claim if result is some(box) { box.is_bounds_of(glyphs) }
+
+  ink.bounds(glyphs)
+}
 
 pub fn Catalog.new(languages: [Str], components: [Component]) -> Catalog fails DuplicateSlot {
   var catalog = Catalog {}

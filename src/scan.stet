@@ -1,5 +1,7 @@
 // Reads a line's glyphs once, eight at a time, for both its bounds and its spans.
 
+part proofs/scan
+
 import ./ink { InkBox }
 import ./planes { Span, span_of }
 
@@ -37,19 +39,30 @@ fn list_inked_lanes() -> [[Lane; 8]; 256] {
 // spans. The spans mean nothing unless the bounds fit in one. Call this from a `simd fn`.
 pub inline fn measure(glyphs: [InkBox], edit spans: [Span]) -> (InkBox, Size)? {
   require spans.size >= glyphs.size + slack
+  claim (result is not none) == ink.has_ink(glyphs)
+  claim if result is some((bounds, _)) { bounds.is_bounds_of(glyphs) }
 
   if glyphs.is_empty() { return none }
   var extremes = Edges {}, count: Size = 0, at: Size = 0
   while at + 8 < glyphs.size {
+    invariant count <= at < glyphs.size
+    invariant extremes.has_seen(glyphs, at)
+
     prefetch_after(glyphs, at)
-    count += extremes.widen(gather(glyphs, k => at + k), 8, edit spans[count..count + 8])
+    group = gather(glyphs, k => at + k)
+    spec before = extremes
+    count += extremes.widen(group, 8, edit spans[count..count + 8])
+    proof sees_group(before, group, extremes, glyphs, at)
     at += 8
   }
 
   // The last glyph fills up the last group, which saves a branch that would be hard to predict.
   prefetch_after(glyphs, at)
   group = gather(glyphs, k => min(at + k, glyphs.size - 1))
+  spec before = extremes
   count += extremes.widen(group, glyphs.size - at, edit spans[count..count + 8])
+  proof sees_group(before, group, extremes, glyphs, at)
+  proof finds_bounds(extremes, glyphs)
   (try extremes.bounds(), count)
 }
 
@@ -85,6 +98,8 @@ inline fn interleave(a: Lanes, b: Lanes, k: Int) -> Lanes {
 // Takes in eight glyphs, and writes the spans of the first `size`. Returns how many had ink.
 inline fn Edges.widen(edit self, group: Edges, size: Int, edit spans: [Span]) -> Int {
   require spans.size == 8, 1 <= size <= 8
+  claim 0 <= result <= size
+  claim every k in 0..8 { @is_widened(old self, group, k) }
 
   var all: [Span; 8] = [0; 8], blanks: Lanes = [0; 8]
   for k in 0..8 {
@@ -113,6 +128,8 @@ inline fn Edges.widen(edit self, group: Edges, size: Int, edit spans: [Span]) ->
 }
 
 inline fn Edges.bounds(self) -> InkBox? {
+  claim result == @all_lanes()
+
   var left = i32.max_value(), bottom = i32.max_value()
   var right = i32.min_value(), top = i32.min_value()
   for k in 0..8 { left = min(left, @left[k]) }
