@@ -5,6 +5,8 @@ import ./culprits { Culprit }
 import ./names { Names }
 import ./row
 import ./translation { Slot, Translation }
+import ./units { Pixels }
+import ./units
 
 // The least max_line_height and max_width, in pixels, that a slot needs for its row to fit.
 pub data Limits { line_height: Int, width: Int }
@@ -41,17 +43,21 @@ fn verdicts(members: [read Translation]) -> List<Verdict> {
   }
 
   // A row that can fit is never refused.
-  claim every other: List<Setting> {
-    if row.is_solution(members.map(member => member.cell()), other) { result[0] is :fits(_) }
+  claim every baseline: Pixels {
+    if every member in members { member.can_use(baseline) } { result[0] is :fits(_) }
   }
 
   cells = members.map(member => member.cell())
+  prove every i in 0..members.size {
+    every setting: Setting { cells[i].accepts(setting) == members[i].is_safe(setting) }
+  } by {
+    translation.cell_is_exact(members[i], setting)
+  }
+
   settings = row.fit(cells) else {
     baseline = row.least_baseline(cells)
     return cells.map(cell => Verdict.needs(least_limits(cell, baseline)))
   }
-
-  prove every i in 0..members.size { members[i].is_safe(settings[i]) }
 
   settings.map(setting => Verdict.fits(setting))
 }

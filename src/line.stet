@@ -4,8 +4,25 @@ import ./cell { Setting }
 import ./ink { InkBox }
 import ./units { FontSize, FontUnits, Length, Pixels, Reach, UnitsPerEm }
 
-// The key is its number among the catalog's keys.
-pub data Line { key: Size, bounds: InkBox, units_per_em: UnitsPerEm }
+// The key is its number among the catalog's keys. Only claims see the glyphs.
+pub type Line {
+  pub readonly key: Size,
+  pub readonly bounds: InkBox,
+  pub readonly units_per_em: UnitsPerEm,
+  pub readonly glyphs: ProofOnly<List<InkBox>>,
+}
+  claim @bounds.is_bounds_of(@glyphs)
+
+pub inline fn Line.new(
+  key: Size,
+  bounds: InkBox,
+  units_per_em: UnitsPerEm,
+  glyphs: [InkBox],
+) -> Line {
+  proved require bounds.is_bounds_of(glyphs)
+
+  Line { key, bounds, units_per_em, glyphs: proof_only(glyphs) }
+}
 
 // The whole pixels by which ink passes the top, the bottom and the width of a line box.
 pub data Excess { above: Int, below: Int, width: Int }
@@ -22,14 +39,44 @@ pub fn Excess.union(self, other: Excess) -> Excess {
 
 pub inline fn Line.reach(self) -> Reach { Reach.of_line(@bounds, @units_per_em) }
 
-// What it means for a line not to be clipped. Both sides of each comparison are multiplied by
-// units_per_em, so nothing is rounded.
+// What it means for none of a line's glyphs to be clipped.
 pub spec fn Line.is_inside(self, setting: Setting, max_width: Pixels?) -> Bool {
-  width = max(@bounds.right, 0) - min(@bounds.left, 0)
-  @bounds.top * setting.font_size <= setting.baseline * @units_per_em
-    and @bounds.bottom * setting.font_size
-      >= (setting.baseline - setting.line_height) * @units_per_em
-    and if max_width is some(room) { width * setting.font_size <= room * @units_per_em }
+  @fits_above(setting.baseline, setting.font_size)
+    and @fits_below(setting.line_height - setting.baseline, setting.font_size)
+    and if max_width is some(room) { @fits_across(room, setting.font_size) }
+}
+
+// These three say that so many pixels hold the ink at a font size. Both sides of each comparison
+// are multiplied by units_per_em, so nothing is rounded.
+pub spec fn Line.fits_above(self, room: Int, size: Int) -> Bool {
+  every glyph in @glyphs {
+    if glyph.has_ink() { glyph.top * size <= room * @units_per_em }
+  }
+}
+
+pub spec fn Line.fits_below(self, room: Int, size: Int) -> Bool {
+  every glyph in @glyphs {
+    if glyph.has_ink() { -glyph.bottom * size <= room * @units_per_em }
+  }
+}
+
+// The width runs between any two glyphs' far edges, and takes in the start of the line.
+pub spec fn Line.fits_across(self, room: Int, size: Int) -> Bool {
+  every first in @glyphs {
+    every last in @glyphs {
+      if first.has_ink() and last.has_ink() {
+        (max(last.right, 0) - min(first.left, 0)) * size <= room * @units_per_em
+      }
+    }
+  }
+}
+
+// A line's reach says all that its glyphs do about whether it fits.
+pub proof fn reach_is_exact(line: Line, room: Int, size: Int) {
+  require room >= 0, size >= 0
+  claim line.fits_above(room, size) == line.reach().above.is_within(room, size)
+  claim line.fits_below(room, size) == line.reach().below.is_within(room, size)
+  claim line.fits_across(room, size) == line.reach().width.is_within(room, size)
 }
 
 // What's kept of a line: how far its ink goes above and below the baseline, and the pixels by which
@@ -72,4 +119,8 @@ pub proof fn excess_means_clipped(line: Line, font: Size, setting: Setting, max_
 
   claim (record.excess(setting, line.units_per_em).total() == 0)
     == line.is_inside(setting, max_width)
+
+  reach_is_exact(line, setting.baseline, setting.font_size)
+  reach_is_exact(line, setting.line_height - setting.baseline, setting.font_size)
+  reach_is_exact(line, max_width else 0, setting.font_size)
 }

@@ -24,8 +24,12 @@ pub fn design_baseline(cells: [Cell]) -> Pixels {
 pub fn fit(cells: [Cell]) -> List<Setting>? {
   require not cells.is_empty()
   claim if result is some(settings) { is_solution(cells, settings) }
-  claim every other: List<Setting> {
-    if is_solution(cells, other) { result is not none }
+  claim every baseline: Pixels {
+    if every cell in cells {
+      any setting: Setting { setting.baseline == baseline and cell.accepts(setting) }
+    } {
+      result is not none
+    }
   }
 
   // By the last baseline, all the ink clears the top at full size, so going further down would

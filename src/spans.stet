@@ -20,6 +20,9 @@ pub fn Spans.new() -> Spans { Spans {} }
 
 // Adds a line's boxes, and returns their bounds, or none if they're all blank.
 pub inline fn Spans.add(edit self, edit store: Store, boxes: [InkBox]) -> InkBox? {
+  claim (result is not none) == ink.has_ink(boxes)
+  claim if result is some(bounds) { bounds.is_bounds_of(boxes) }
+
   needed = @pending + boxes.size + scan.slack
   if needed > @buffer.size { @grow_buffer(needed.round_up(buffer_step)) }
 

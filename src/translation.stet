@@ -1,5 +1,7 @@
 // Holds the measurements of all the lines that one component shows in one language.
 
+part proofs/translation
+
 import parallel
 import ./cell { Cell, Component, Setting }
 import ./ink { InkBox }
@@ -29,9 +31,26 @@ fn FontInk.reach(self, units_per_em: UnitsPerEm) -> Reach {
 }
 
 spec fn FontInk.holds(self, line: Line) -> Bool {
-  line.bounds.top <= @bounds.top
-    and line.bounds.bottom >= @bounds.bottom
-    and line.reach().width.units <= @widest
+  @bounds.holds(line.bounds) and line.reach().width.units <= @widest
+}
+
+// Each of the font's extremes comes from one of its lines.
+spec fn FontInk.is_tight(self, units_per_em: UnitsPerEm, lines: [Line]) -> Bool {
+  (any line in lines {
+    line.units_per_em == units_per_em and line.bounds.left == @bounds.left
+  })
+    and (any line in lines {
+      line.units_per_em == units_per_em and line.bounds.bottom == @bounds.bottom
+    })
+    and (any line in lines {
+      line.units_per_em == units_per_em and line.bounds.right == @bounds.right
+    })
+    and (any line in lines {
+      line.units_per_em == units_per_em and line.bounds.top == @bounds.top
+    })
+    and (any line in lines {
+      line.units_per_em == units_per_em and line.reach().width.units == @widest
+    })
 }
 
 // Only the claims see `lines`, which has every inked line that was added.
@@ -41,11 +60,12 @@ pub type Translation {
   fonts: Map<UnitsPerEm, FontInk> = Map(),
   last_font: Size = 0,
   records: Records = Records(),
-  lines: ProofOnly<List<Line>> = proof_only([]),
+  pub readonly lines: ProofOnly<List<Line>> = proof_only([]),
 }
   claim every line in @lines {
     @fonts.get(line.units_per_em) is some(font) and font.holds(line)
   }
+  claim every units_per_em, font in @fonts { font.is_tight(units_per_em, @lines) }
 
 pub fn Translation.new(language: Str, take component: Component) -> Translation {
   Translation { slot: Slot(language, component.name), component }
@@ -58,13 +78,23 @@ pub inline fn Translation.add_line(
   units_per_em: UnitsPerEm,
   glyphs: [InkBox],
 ) {
+  claim @slot == old @slot and @component == old @component
+  claim if not ink.has_ink(glyphs) { identical(@lines, old @lines) }
+  claim if ink.has_ink(glyphs) {
+    @lines.last() is some(added)
+      and identical(@lines, old @lines + [added])
+      and added.key == key
+      and added.units_per_em == units_per_em
+      and added.glyphs == glyphs
+  }
+
   if @last_font >= @fonts.size or @fonts.key_at(@last_font) != units_per_em {
     @last_font = find_font(edit @fonts, units_per_em, glyphs) else return
   }
 
   edit font = @fonts.value_at(@last_font)
   bounds = font.glyphs.add(edit store, glyphs) else return  // A blank line needs no room.
-  line = Line { key, bounds, units_per_em }
+  line = Line(key, bounds, units_per_em, glyphs)
   font.bounds = font.bounds.union(bounds)
   font.widest = max(font.widest, line.reach().width.units)
 
@@ -85,15 +115,24 @@ fn find_font(
 pub fn Translation.cell(self) -> Cell {
   claim result.component == @component
   claim every line in @lines { result.reach.covers(line.reach()) }
+  claim is_reached(result.reach, @lines)
 
   var reach = Reach {}
   for units_per_em, font in @fonts {
     invariant every line in @lines { _rest.has(line.units_per_em) or reach.covers(line.reach()) }
+    invariant is_reached(reach, @lines)
 
     reach = reach.union(font.reach(units_per_em))
   }
 
   Cell { component: @component, reach }
+}
+
+// Each side of the reach is nothing, or else is that of a line.
+pub spec fn is_reached(reach: Reach, lines: [Line]) -> Bool {
+  (reach.above.units == 0 or any line in lines { line.reach().above == reach.above })
+    and (reach.below.units == 0 or any line in lines { line.reach().below == reach.below })
+    and (reach.width.units == 0 or any line in lines { line.reach().width == reach.width })
 }
 
 // Whether a setting keeps to the component's limits, and shows all of every line.
@@ -102,7 +141,37 @@ pub spec fn Translation.is_safe(self, setting: Setting) -> Bool {
     and every line in @lines { line.is_inside(setting, @component.max_width) }
 }
 
+// Whether any setting on this baseline is safe.
+pub spec fn Translation.can_use(self, baseline: Pixels) -> Bool {
+  any setting: Setting { setting.baseline == baseline and @is_safe(setting) }
+}
+
+// The glyphs of all the lines that are measured in these units.
+pub spec fn glyphs_in(lines: [Line], units_per_em: Int) -> [InkBox] {
+  last = lines.last() else return []
+  earlier = glyphs_in(lines[..lines.size - 1], units_per_em)
+  if last.units_per_em == units_per_em { earlier + last.glyphs } else { earlier }
+}
+
 pub fn Translation.ink_bounds(self) -> Map<UnitsPerEm, InkBox> {
+  claim every units_per_em: UnitsPerEm {
+    result.has(units_per_em) == ink.has_ink(glyphs_in(@lines, units_per_em))
+  }
+
+  claim every units_per_em, bounds in result {
+    bounds.is_bounds_of(glyphs_in(@lines, units_per_em))
+  }
+
+  prove every units_per_em: UnitsPerEm {
+    if @fonts.get(units_per_em) is some(font) {
+      font.bounds.is_bounds_of(glyphs_in(@lines, units_per_em))
+    } else {
+      not ink.has_ink(glyphs_in(@lines, units_per_em))
+    }
+  } by {
+    font_bounds_are_exact(self, units_per_em)
+  }
+
   Map.of_pairs(@fonts.map((units_per_em, font) => (units_per_em, font.bounds)))
 }
 

@@ -71,6 +71,10 @@ pub fn Reach.union(self, other: Reach) -> Reach {
     if @covers(smaller) { result.covers(smaller) }
   }
 
+  claim result.above == @above or result.above == other.above
+  claim result.below == @below or result.below == other.below
+  claim result.width == @width or result.width == other.width
+
   Reach {
     above: longer(@above, other.above),
     below: longer(@below, other.below),
