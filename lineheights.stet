@@ -11,9 +11,27 @@ import ./src/culprits
 import ./src/ink
 import ./src/line
 import ./src/names { Names }
-import ./src/planes { Store }
-import ./src/translation { Translation }
+import ./src/planes
+import ./src/translation
 import ./src/units
+
+pub type Cell = cell.Cell
+
+pub type Block = planes.Block
+
+pub type Store = planes.Store
+
+pub type Record = line.Record
+
+pub type FontUnits = units.FontUnits
+
+pub type Length = units.Length
+
+pub type Reach = units.Reach
+
+pub type Line = line.Line
+
+pub type Translation = translation.Translation
 
 pub type Pixels = units.Pixels
 pub type FontSize = units.FontSize

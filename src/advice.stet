@@ -17,6 +17,31 @@ pub type Verdict = fits(Setting) | needs(Limits)
 // move the baseline of another.
 pub data Advice { verdict: Verdict, culprits: Frozen<List<Culprit>> }
 
+// Whether there's a baseline on which every member has a safe setting.
+pub spec fn can_fit(members: [read Translation]) -> Bool {
+  any baseline: Pixels {
+    every member in members { member.can_use(baseline) }
+  }
+}
+
+// Whether these limits hold a member's smallest text on its row, and no lower ones would.
+pub spec fn Limits.are_least(self, member: Translation, members: [read Translation]) -> Bool {
+  member.fits_across(@width)
+    and (every width in 0..@width { not member.fits_across(width) })
+    and (any baseline in 0..=@line_height {
+      is_deep_enough(members, baseline) and member.fits_below(@line_height - baseline)
+    })
+    and every line_height in 0..@line_height {
+      every baseline in 0..=line_height {
+        not (is_deep_enough(members, baseline) and member.fits_below(line_height - baseline))
+      }
+    }
+}
+
+spec fn is_deep_enough(members: [read Translation], baseline: Int) -> Bool {
+  every member in members { member.fits_above(baseline) }
+}
+
 // Returns advice for each member of a row, in order.
 pub fn for_row(members: [read Translation], keys: Names) -> List<Advice> {
   require not members.is_empty()
@@ -42,9 +67,11 @@ fn verdicts(members: [read Translation]) -> List<Verdict> {
     }
   }
 
-  // A row that can fit is never refused.
-  claim every baseline: Pixels {
-    if every member in members { member.can_use(baseline) } { result[0] is :fits(_) }
+  // A row that can fit is never refused, and one that can't isn't asked for too much.
+  claim every i, verdict in result {
+    if verdict is :needs(limits) {
+      not can_fit(members) and limits.are_least(members[i], members)
+    }
   }
 
   cells = members.map(member => member.cell())
@@ -56,6 +83,12 @@ fn verdicts(members: [read Translation]) -> List<Verdict> {
 
   settings = row.fit(cells) else {
     baseline = row.least_baseline(cells)
+    prove every i in 0..members.size {
+      least_limits(cells[i], baseline).are_least(members[i], members)
+    } by {
+      limits_are_least(members, cells, i)
+    }
+
     return cells.map(cell => Verdict.needs(least_limits(cell, baseline)))
   }
 
@@ -68,4 +101,33 @@ fn least_limits(cell: Cell, baseline: Int) -> Limits {
     line_height: baseline + cell.reach.below.pixels(size),
     width: cell.reach.width.pixels(size),
   }
+}
+
+proof fn limits_are_least(members: [read Translation], cells: [Cell], index: Int) {
+  require cells.size == members.size, 0 <= index < members.size
+  require every i in 0..members.size { cells[i] == members[i].cell() }
+  claim least_limits(cells[index], row.least_baseline(cells)).are_least(members[index], members)
+
+  member = members[index]
+  size = member.component.min_font_size
+  least = row.least_baseline(cells)
+  limits = least_limits(cells[index], least)
+  prove every room in 0..1 << 50 {
+    member.fits_across(room) == (room >= limits.width)
+      and member.fits_below(room) == (room >= limits.line_height - least)
+  } by {
+    translation.reach_is_exact(member, room, size)
+  }
+
+  prove every i in 0..members.size {
+    every room in 0..1 << 50 {
+      members[i].fits_above(room)
+        == cells[i].reach.above.is_within(room, cells[i].component.min_font_size)
+    }
+  } by {
+    translation.reach_is_exact(members[i], room, members[i].component.min_font_size)
+  }
+
+  prove is_deep_enough(members, least)
+  prove every baseline in 0..least { not is_deep_enough(members, baseline) }
 }

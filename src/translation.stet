@@ -146,6 +146,19 @@ pub spec fn Translation.can_use(self, baseline: Pixels) -> Bool {
   any setting: Setting { setting.baseline == baseline and @is_safe(setting) }
 }
 
+// These three say that so many pixels hold every line at the smallest size.
+pub spec fn Translation.fits_above(self, room: Int) -> Bool {
+  every line in @lines { line.fits_above(room, @component.min_font_size) }
+}
+
+pub spec fn Translation.fits_below(self, room: Int) -> Bool {
+  every line in @lines { line.fits_below(room, @component.min_font_size) }
+}
+
+pub spec fn Translation.fits_across(self, room: Int) -> Bool {
+  every line in @lines { line.fits_across(room, @component.min_font_size) }
+}
+
 // The glyphs of all the lines that are measured in these units.
 pub spec fn glyphs_in(lines: [Line], units_per_em: Int) -> [InkBox] {
   last = lines.last() else return []
