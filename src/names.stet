@@ -9,38 +9,88 @@ pub type Names {
   starts: List<Size> = [0],
   by_hash: Map<u32, Size> = Map(),    // The first name that had each hash.
   collided: Map<Text, Size> = Map(),  // The few others.
+  pub readonly all: ProofOnly<List<Text>> = proof_only([]),
+} where starts.size >= 1
+  claim @starts.size == @all.size + 1 and @starts[@all.size] == @joined.size
+  claim every number, name in @all {
+    @starts[number] <= @starts[number + 1] <= @joined.size
+      and @joined.bytes[@starts[number]..@starts[number + 1]] == name.bytes
+  }
+  claim every _, number in @by_hash { number < @all.size }
+  claim every name, number in @collided { number < @all.size and @all[number] == name }
+  claim every number, name in @all {
+    @by_hash.get(hash(name)) is some(first)
+      and (first == number or (@all[first] != name and @collided.get(name) == number))
+  }
+
+pub fn Names.new() -> Names {
+  claim result.all.is_empty()
+
+  Names {}
 }
 
-pub fn Names.new() -> Names { Names {} }
+// No name has two numbers.
+pub proof fn are_distinct(names: Names) {
+  claim every j in 0..names.all.size {
+    every i in 0..j { names.all[i] != names.all[j] }
+  }
+}
 
-pub inline fn Names.count(self) -> Size { @starts.size - 1 }
+pub inline fn Names.count(self) -> Size {
+  claim result == @all.size
+
+  @starts.size - 1
+}
 
 pub inline fn Names.text_of(self, number: Size) -> Str {
+  require number < @count()
+  claim result == @all[number]
+
   @joined[@starts[number]..@starts[number + 1]]
 }
 
 pub inline fn Names.prefetch(self, number: Size) {
+  require number < @count()
+
   @joined.bytes.prefetch(@starts[number])
   @joined.bytes.prefetch(@starts[number + 1])
 }
 
 // Whether a name has this number. That's much quicker than looking it up.
 pub inline fn Names.is_at(self, name: Str, number: Size) -> Bool {
+  claim result == (number < @all.size and @all[number] == name)
+
   number < @count() and are_equal(@joined.bytes[@starts[number]..@starts[number + 1]], name)
 }
 
 // Returns a name's number. The guess only affects how long that takes.
 pub inline fn Names.find(self, name: Str, guess: Size) -> Size? {
+  claim if result is some(number) {
+    number < @all.size and @all[number] == name
+  } else {
+    not @all.has(name)
+  }
+
   if @is_at(name, guess) { guess } else { @look_up(name) }
 }
 
 fn Names.look_up(self, name: Str) -> Size? {
+  claim if result is some(number) {
+    number < @all.size and @all[number] == name
+  } else {
+    not @all.has(name)
+  }
+
   number: Size = try @by_hash.get(hash(name))
   if @is_at(name, number) { number } else { try @collided.get(name) }
 }
 
 // Returns a name's number, after giving it the next one if it's new.
 pub fn Names.add(edit self, name: Str) -> Size {
+  claim @all == if (old @all).has(name) { old @all } else { old @all + [name] }
+  claim result < @all.size and @all[result] == name
+  claim (result == old @all.size) == not (old @all).has(name)
+
   next = @count()
   first = @by_hash.get_or_insert(hash(name), next)
   number = if first == next or @is_at(name, first) {
@@ -52,12 +102,16 @@ pub fn Names.add(edit self, name: Str) -> Size {
   if number == next {
     @joined.add(name)
     @starts.push(@joined.size)
+    @all = proof_only(@all + [name])
   }
 
   number
 }
 
 fn hash(name: [u8]) -> u32 {
+  claim never panics
+  claim terminates
+
   var state = u64(name.size), at: Size = 0
   while at + 8 < name.size {
     state = mix(state ^ name.load_le64(at))
@@ -76,6 +130,8 @@ inline fn mix(word: u64) -> u64 {
 // Names vary in size at random, and `==` branches on that. Here pieces of a fixed size overlap as
 // much as they need to, so that most names take the same path.
 inline fn are_equal(a: [u8], b: [u8]) -> Bool {
+  claim result == (a == b)
+
   if a.size != b.size { return false }
   if a.size >= 16 {
     return if a.size <= 64 { match_by_16(a, b) } else { a == b }
@@ -88,6 +144,7 @@ inline fn are_equal(a: [u8], b: [u8]) -> Bool {
 
 inline fn match_by_4(a: [u8], b: [u8]) -> Bool {
   require 4 <= a.size <= 16, b.size == a.size
+  claim result == (a == b)
 
   var difference: u32 = 0
   for piece in 0..4 {
@@ -100,11 +157,26 @@ inline fn match_by_4(a: [u8], b: [u8]) -> Bool {
 
 inline fn match_by_16(a: [u8], b: [u8]) -> Bool {
   require 16 <= a.size <= 64, b.size == a.size
+  claim result == (a == b)
 
   var differences = [u8(0); 16]
   for piece in 0..4 {
+    invariant (every k in 0..16 { differences[k] == 0 })
+      == every i in 0..min(16 * piece, a.size) { a[i] == b[i] }
+
     at = min(16 * piece, a.size - 16)
-    for k in 0..16 { differences[k] |= a[at + k] ^ b[at + k] }
+    spec before = differences
+    for k in 0..16 {
+      invariant every j in 0..16 {
+        (differences[j] == 0) == (before[j] == 0 and (j >= k or a[at + j] == b[at + j]))
+      }
+
+      differences[k] |= a[at + k] ^ b[at + k]
+    }
+
+    prove every i in at..at + 16 {
+      (differences[i - at] == 0) == (before[i - at] == 0 and a[i] == b[i])
+    }
   }
 
   masks.bitmask_x16(k => differences[k] == 0) == 0xffff
