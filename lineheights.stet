@@ -3,6 +3,8 @@
 
 pub module
 
+part src/proofs/catalog
+
 import graph { UnionFind }
 import parallel
 import ./src/advice
@@ -75,6 +77,20 @@ pub type Catalog {
   rows: UnionFind = UnionFind.new(),
   store: Store = Store.new(),
 }
+  claim is_grid(@translations, @languages.all, @components.all)
+  claim @recent.component_of_key.size == @keys.all.size and @recent.key <= @keys.all.size
+  claim every member in @translations {
+    every added in member.lines { added.key < @keys.all.size }
+  }
+
+spec fn Catalog.has(self, slot: Slot) -> Bool {
+  any member in @translations { member.slot == slot }
+}
+
+// Slots are given by their places in `translations`.
+spec fn Catalog.are_on_one_row(self, a: Int, b: Int) -> Bool {
+  @rows.smallest_in_set(a) == @rows.smallest_in_set(b)
+}
 
 // Returns the smallest box that holds all the glyphs, or none if they're all blank.
 pub fn ink_bounds(glyphs: [InkBox]) -> InkBox? {
@@ -85,15 +101,64 @@ pub fn ink_bounds(glyphs: [InkBox]) -> InkBox? {
 }
 
 pub fn Catalog.new(languages: [Str], components: [Component]) -> Catalog fails DuplicateSlot {
+  claim succeeds
+    == (languages.is_empty()
+      or components.is_empty()
+      or (languages.all_distinct(language => language)
+        and components.all_distinct(component => component.name)))
+  claim if succeeds {
+    every component in components {
+      every language in languages { result.has(Slot(language, component.name)) }
+    }
+  }
+
+  claim if succeeds {
+    every member in result.translations {
+      languages.has(member.slot.language)
+        and components.has(member.component)
+        and member.slot.component == member.component.name
+        and member.lines.is_empty()
+    }
+  }
+
+  claim if succeeds {
+    every a: Size {
+      every b: Size { result.are_on_one_row(a, b) == (a == b) }
+    }
+  }
+
   var catalog = Catalog {}
-  for component in components {
+  for done, component in components {
+    invariant catalog.translations.size == done * languages.size
+    invariant is_started(catalog.translations, languages, components)
+    invariant catalog.languages.all == if done == 0 { languages[..0] } else { languages }
+    invariant languages.is_empty()
+      or catalog.components.all == components[..done].map(part => part.name)
+
+    proof names.are_distinct(catalog.languages)
     first = catalog.components.add(component.name) * languages.size
-    for language in languages {
+    for at, language in languages {
+      invariant catalog.translations.size == done * languages.size + at
+      invariant is_started(catalog.translations, languages, components)
+      invariant catalog.languages.all == if done == 0 { languages[..at] } else { languages }
+      invariant at == 0 or first == done * languages.size
+
+      proof names.are_distinct(catalog.languages)
       added = Translation(language, component)
       index = first + catalog.languages.add(language)
       if index < catalog.translations.size { fail DuplicateSlot { slot: added.slot } }
       catalog.translations.push(added)
     }
+  }
+
+  proof names.are_distinct(catalog.languages)
+  proof names.are_distinct(catalog.components)
+  prove every row in 0..components.size {
+    every column in 0..languages.size { catalog.has(Slot(languages[column], components[row].name)) }
+  } by {
+    has_place(languages.size, components.size, column, row)
+    prove catalog.translations[row * languages.size + column].slot
+      == Slot(languages[column], components[row].name)
   }
 
   catalog
@@ -108,6 +173,21 @@ pub simd fn Catalog.add_line(
   units_per_em: UnitsPerEm,
   glyphs: [InkBox],
 ) fails UnknownSlot {
+  claim succeeds == (old self).has(slot)
+  claim if fails { identical(self, old self) }
+
+  // The slot gets the whole line, under its key, and nothing else changes.
+  claim @translations.size == old @translations.size and identical(@rows, old @rows)
+  claim (old @keys.all).is_prefix_of(@keys.all)
+  claim if succeeds { @keys.all.get(@recent.key) == key }
+  claim every index, before in old @translations {
+    if before.slot == slot {
+      @translations[index].has_added(before, @recent.key, units_per_em, glyphs)
+    } else {
+      identical(@translations[index], before)
+    }
+  }
+
   // The glyphs are seldom in the cache, so they're fetched while the names are looked up.
   for step in 0..8 { glyphs.prefetch(4 * step) }
 
@@ -122,6 +202,11 @@ pub simd fn Catalog.add_line(
 
 // Returns the bounds of all the slot's ink, with an entry for each units_per_em that its lines use.
 pub fn Catalog.ink_bounds(self, slot: Slot) -> Map<UnitsPerEm, InkBox> fails UnknownSlot {
+  claim succeeds == @has(slot)
+  claim every member in @translations {
+    if member.slot == slot { succeeds and member.has_bounds(result) }
+  }
+
   @translations[@index_of(slot)].ink_bounds()
 }
 
@@ -155,6 +240,8 @@ pub fn Catalog.recommend(self) -> Map<Slot, Advice> {
 
 // A line usually starts the next string, or else goes on with the last one.
 inline fn Catalog.guess_key(self, key: Str) -> Size? {
+  claim if result is some(number) { number < @keys.all.size and @keys.all[number] == key }
+
   last = @recent.key
   if @keys.is_at(key, last + 1) { last + 1 } else if @keys.is_at(key, last) { last } else { none }
 }
@@ -166,12 +253,19 @@ fn Catalog.add_key(edit self, key: Str, component: Size) -> Size {
 }
 
 fn Catalog.index_of(self, slot: Slot) -> Size {
+  claim succeeds == @has(slot)
+  claim if succeeds { @is_only_at(slot, result) }
+
   (language, component) = @numbers_of(slot, 0)
   component * @languages.count() + language
 }
 
 inline fn Catalog.numbers_of(self, slot: Slot, likely_component: Size) -> (Size, Size) {
+  claim succeeds == @has(slot)
+  claim if succeeds { @is_only_at(slot, result.1 * @languages.all.size + result.0) }
+
   language = @languages.find(slot.language, @recent.language) else fail UnknownSlot { slot }
   component = @components.find(slot.component, likely_component) else fail UnknownSlot { slot }
+  proof finds_slot(self, language, component)
   (language, component)
 }

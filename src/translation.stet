@@ -78,15 +78,7 @@ pub inline fn Translation.add_line(
   units_per_em: UnitsPerEm,
   glyphs: [InkBox],
 ) {
-  claim @slot == old @slot and @component == old @component
-  claim if not ink.has_ink(glyphs) { identical(@lines, old @lines) }
-  claim if ink.has_ink(glyphs) {
-    @lines.last() is some(added)
-      and identical(@lines, old @lines + [added])
-      and added.key == key
-      and added.units_per_em == units_per_em
-      and added.glyphs == glyphs
-  }
+  claim @has_added(old self, key, units_per_em, glyphs)
 
   if @last_font >= @fonts.size or @fonts.key_at(@last_font) != units_per_em {
     @last_font = find_font(edit @fonts, units_per_em, glyphs) else return
@@ -100,6 +92,23 @@ pub inline fn Translation.add_line(
 
   @records.add(line.record(@last_font, @component.design.font_size, @component.max_width))
   @lines = proof_only(@lines + [line])
+}
+
+// Whether the only change since `before` is one more line, with all these glyphs, if any has ink.
+pub spec fn Translation.has_added(
+  self,
+  before: Translation,
+  key: Int,
+  units_per_em: Int,
+  glyphs: [InkBox],
+) -> Bool {
+  if @slot != before.slot or @component != before.component { return false }
+  if not ink.has_ink(glyphs) { return identical(@lines, before.lines) }
+  @lines.last() is some(added)
+    and identical(@lines, before.lines + [added])
+    and added.key == key
+    and added.units_per_em == units_per_em
+    and added.glyphs == glyphs
 }
 
 // Returns a font's position. A new font is only added for a line that has ink.
@@ -166,14 +175,20 @@ pub spec fn glyphs_in(lines: [Line], units_per_em: Int) -> [InkBox] {
   if last.units_per_em == units_per_em { earlier + last.glyphs } else { earlier }
 }
 
-pub fn Translation.ink_bounds(self) -> Map<UnitsPerEm, InkBox> {
-  claim every units_per_em: UnitsPerEm {
-    result.has(units_per_em) == ink.has_ink(glyphs_in(@lines, units_per_em))
+// Whether these are the bounds that a plain scan finds for each units_per_em that has ink.
+pub spec fn Translation.has_bounds(self, found: Map<UnitsPerEm, InkBox>) -> Bool {
+  every units_per_em: UnitsPerEm {
+    glyphs = glyphs_in(@lines, units_per_em)
+    if found.get(units_per_em) is some(bounds) {
+      bounds.is_bounds_of(glyphs)
+    } else {
+      not ink.has_ink(glyphs)
+    }
   }
+}
 
-  claim every units_per_em, bounds in result {
-    bounds.is_bounds_of(glyphs_in(@lines, units_per_em))
-  }
+pub fn Translation.ink_bounds(self) -> Map<UnitsPerEm, InkBox> {
+  claim @has_bounds(result)
 
   prove every units_per_em: UnitsPerEm {
     if @fonts.get(units_per_em) is some(font) {
