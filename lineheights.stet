@@ -92,6 +92,23 @@ spec fn Catalog.are_on_one_row(self, a: Int, b: Int) -> Bool {
   @rows.smallest_in_set(a) == @rows.smallest_in_set(b)
 }
 
+spec fn Catalog.is_on_row_with_any(self, index: Int, slots: [Slot]) -> Bool {
+  any other, member in @translations { slots.has(member.slot) and @are_on_one_row(index, other) }
+}
+
+spec fn Catalog.row_of(self, index: Int) -> [read Translation] {
+  @members_before(@translations.size, @rows.smallest_in_set(index))
+}
+
+// The slots of one row that come before `end`, in order.
+spec fn Catalog.members_before(self, end: Int, row: Int) -> [read Translation] {
+  require 0 <= end <= @translations.size
+
+  if end == 0 { return [] }
+  earlier = @members_before(end - 1, row)
+  if @rows.smallest_in_set(end - 1) == row { earlier + [@translations[end - 1]] } else { earlier }
+}
+
 // Returns the smallest box that holds all the glyphs, or none if they're all blank.
 pub fn ink_bounds(glyphs: [InkBox]) -> InkBox? {
   claim (result is not none) == ink.has_ink(glyphs)
@@ -218,24 +235,99 @@ pub fn Catalog.count_overflows(self, slot: Slot, candidates: [Setting]) -> List<
 
 // Gives these slots one baseline. Rows that have a slot in common become one row.
 pub fn Catalog.share_row(edit self, slots: [Slot]) fails UnknownSlot {
+  claim succeeds == every slot in slots { (old self).has(slot) }
+  claim if fails { identical(self, old self) }
+  claim identical(self, Catalog { ..old self, rows: @rows })
+
+  // The rows of these slots become one, and no others are joined or split.
+  claim if succeeds {
+    every a: Size {
+      every b: Size {
+        @are_on_one_row(a, b)
+          == ((old self).are_on_one_row(a, b)
+            or ((old self).is_on_row_with_any(a, slots)
+              and (old self).is_on_row_with_any(b, slots)))
+      }
+    }
+  }
+
   members = slots.map(slot => @index_of(slot))
-  for member in members { _ = @rows.union(members[0], member) }
+  prove every i, slot in slots { @is_only_at(slot, members[i]) }
+  prove every a: Size {
+    @is_on_row_with_any(a, slots) == is_joined(@rows, a, members, members.size)
+  }
+
+  for done, member in members {
+    invariant every a: Size {
+      every b: Size {
+        @are_on_one_row(a, b)
+          == ((old self).are_on_one_row(a, b)
+            or (is_joined(old @rows, a, members, done) and is_joined(old @rows, b, members, done)))
+      }
+    }
+
+    _ = @rows.union(members[0], member)
+  }
 }
 
 // Returns advice for every language in every component.
 pub fn Catalog.recommend(self) -> Map<Slot, Advice> {
+  claim every slot, _ in result { @has(slot) }
+  claim every index, member in @translations {
+    result.get(member.slot) is some(answer) and answer.verdict.is_right(member, @row_of(index))
+  }
+
+  // Slots on a shared row have the same baseline.
+  claim every a, one in @translations {
+    every b, other in @translations {
+      if @are_on_one_row(a, b) {
+        result.get(one.slot) is some(first)
+          and result.get(other.slot) is some(second)
+          and first.verdict.lines_up_with(second.verdict)
+      }
+    }
+  }
+
+  rows = @members_by_row()
+  answers = parallel.filled_by(rows.size, row => advice.for_row(rows.value_at(row), @keys))
+  prove every row in 0..rows.size { advice.suits_row(answers[row], rows.value_at(row)) }
+
+  spec all = answers
+  proof rows_are_apart(self, rows)
+  var plan = Map<Slot, Advice>()
+  for row, row_answers in take answers {
+    invariant every slot, _ in plan { @has(slot) }
+    invariant every done in 0..row {
+      is_filed(plan, rows.value_at(done), all[done], all[done].size)
+    }
+
+    for index, answer in take row_answers {
+      invariant every slot, _ in plan { @has(slot) }
+      invariant every done in 0..row {
+        is_filed(plan, rows.value_at(done), all[done], all[done].size)
+      }
+
+      invariant is_filed(plan, rows.value_at(row), all[row], index)
+
+      plan[rows.value_at(row)[index].slot] = answer
+    }
+  }
+
+  proof answers_each_slot(self, rows, all, plan)
+  plan
+}
+
+fn Catalog.members_by_row(self) -> Map<Size, List<read Translation>> {
+  claim @has_rows(result, @translations.size)
+
   var rows = Map<Size, List<read Translation>>()
   for index, row in @rows.labels(@translations.size) {
+    invariant @has_rows(rows, index)
+
     rows.get_or_insert(row, []).push(@translations[index])
   }
 
-  answers = parallel.filled_by(rows.size, row => advice.for_row(rows.value_at(row), @keys))
-  var plan = Map<Slot, Advice>()
-  for row, row_answers in take answers {
-    for index, answer in take row_answers { plan[rows.value_at(row)[index].slot] = answer }
-  }
-
-  plan
+  rows
 }
 
 // A line usually starts the next string, or else goes on with the last one.

@@ -17,6 +17,23 @@ pub type Verdict = fits(Setting) | needs(Limits)
 // move the baseline of another.
 pub data Advice { verdict: Verdict, culprits: Frozen<List<Culprit>> }
 
+// A setting has to be safe. A row that can fit is never refused, and one that can't isn't asked for
+// more than it takes.
+pub spec fn Verdict.is_right(self, member: Translation, members: [read Translation]) -> Bool {
+  match self {
+    :fits(setting) => member.is_safe(setting)
+    :needs(limits) => not can_fit(members) and limits.are_least(member, members)
+  }
+}
+
+// Either both fit on the same baseline, or neither fits.
+pub spec fn Verdict.lines_up_with(self, other: Verdict) -> Bool {
+  match self {
+    :fits(setting) => other is :fits(neighbor) and neighbor.baseline == setting.baseline
+    :needs(_) => other is :needs(_)
+  }
+}
+
 // Whether there's a baseline on which every member has a safe setting.
 pub spec fn can_fit(members: [read Translation]) -> Bool {
   any baseline: Pixels {
@@ -42,9 +59,17 @@ spec fn is_deep_enough(members: [read Translation], baseline: Int) -> Bool {
   every member in members { member.fits_above(baseline) }
 }
 
+pub spec fn suits_row(answers: [Advice], members: [read Translation]) -> Bool {
+  answers.size == members.size and every i, answer in answers {
+    answer.verdict.is_right(members[i], members)
+      and answer.verdict.lines_up_with(answers[0].verdict)
+  }
+}
+
 // Returns advice for each member of a row, in order.
 pub fn for_row(members: [read Translation], keys: Names) -> List<Advice> {
   require not members.is_empty()
+  claim suits_row(result, members)
 
   baseline = row.design_baseline(members.map(member => member.cell()))
   named = Frozen.of(culprits.of_row(members, baseline, keys))
@@ -55,24 +80,8 @@ pub fn for_row(members: [read Translation], keys: Names) -> List<Advice> {
 fn verdicts(members: [read Translation]) -> List<Verdict> {
   require not members.is_empty()
   claim result.size == members.size
-  claim every i, verdict in result {
-    if verdict is :fits(setting) { members[i].is_safe(setting) }
-  }
-
-  claim every verdict in result {
-    if verdict is :fits(setting) {
-      every other in result {
-        other is :fits(neighbor) and neighbor.baseline == setting.baseline
-      }
-    }
-  }
-
-  // A row that can fit is never refused, and one that can't isn't asked for too much.
-  claim every i, verdict in result {
-    if verdict is :needs(limits) {
-      not can_fit(members) and limits.are_least(members[i], members)
-    }
-  }
+  claim every i, verdict in result { verdict.is_right(members[i], members) }
+  claim every verdict in result { verdict.lines_up_with(result[0]) }
 
   cells = members.map(member => member.cell())
   prove every i in 0..members.size {
