@@ -32,7 +32,8 @@ pub fn of_row(members: [read Translation], baseline: Pixels, keys: Names) -> Lis
 fn add_suspects(edit suspects: List<Suspect>, number: Size, member: Translation, baseline: Pixels) {
   first = suspects.size
   var last_key = -1, is_in_order = true
-  member.each_clipped_line(baseline, (key, excess) => {
+  for record in member.clipped_lines(baseline) {
+    (key, excess) = (record.key, member.excess(record, baseline))
     if key == last_key {
       edit last = suspects[suspects.size - 1]
       last.excess = last.excess.union(excess)
@@ -42,7 +43,7 @@ fn add_suspects(edit suspects: List<Suspect>, number: Size, member: Translation,
 
     if key < last_key { is_in_order = false }
     last_key = key
-  })
+  }
 
   // While the keys are in order, a string's lines are next to each other.
   if not is_in_order { suspects.append(merge_by_key(suspects.split_off(first))) }

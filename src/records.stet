@@ -1,5 +1,8 @@
 // Keeps a record of each of a slot's lines, in order, and nearly always in eight bytes.
 
+part proofs/records
+
+import masks
 import ./line { Record }
 import ./planes { Room, Span }
 
@@ -9,16 +12,28 @@ import ./planes { Room, Span }
 //
 // That puts above and below where a Span has them. A record that doesn't fit goes in `large`, and
 // its word is `placeholder`.
-pub type Records { words: List<u64> = [], pub readonly large: List<Record> = [] }
+pub type Records {
+  words: List<u64> = [],
+  pub readonly large: List<Record> = [],
+  pub readonly all: ProofOnly<List<Record>> = proof_only([]),
+}
+  claim @words.size == @all.size and every i, record in @all { @words[i] == word_of(record) }
+  claim @large == large_among(@all)
 
 const placeholder = u64.max_value()
 
 // The eighth font number is the placeholder's.
 const packed_fonts = 7
 
-pub fn Records.new() -> Records { Records {} }
+pub fn Records.new() -> Records {
+  claim result.all.is_empty()
+
+  Records {}
+}
 
 pub inline fn Records.add(edit self, record: Record) {
+  claim @all == old @all + [record]
+
   fits = ((record.above | record.below) < 1 << 13)
     & (record.font < packed_fonts)
     & (record.excess_width < 1 << 11)
@@ -26,6 +41,19 @@ pub inline fn Records.add(edit self, record: Record) {
 
   if not fits { @large.push(record) }
   @words.push(if fits { pack(record) } else { placeholder })
+  @all = proof_only(@all + [record])
+}
+
+pub spec fn is_small(record: Record) -> Bool {
+  record.above < 1 << 13
+    and record.below < 1 << 13
+    and record.font < packed_fonts
+    and record.excess_width < 1 << 11
+    and record.key < 1 << 24
+}
+
+pub spec fn large_among(records: [Record]) -> [Record] {
+  records.filter(record => not is_small(record))
 }
 
 inline fn pack(record: Record) -> u64 {
@@ -60,37 +88,96 @@ pub simd fn Records.spans(self, font: Size) -> List<Span> {
   spans
 }
 
-// Visits the lines that are too wide, or that stick out of the room for their font, in order.
-pub inline fn Records.each_clipped(self, rooms: [Room], visit: fn(Record)) {
-  // The placeholder's font has no room, so every large record gets looked at.
-  var limits = [Room { above: 0, below: 0 }; packed_fonts + 1], next_large = 0
-  for font, room in rooms.first_items(packed_fonts) { limits[font] = room }
+// Returns the lines that are too wide, or that stick out of the room for their font, in order.
+pub fn Records.clipped(self, rooms: [Room]) -> List<Record> {
+  proved require every record in @all { record.font < rooms.size }
+  claim result == clipped_among(@all, rooms)
 
-  for group in @words.chunks(64) {
+  // The placeholder's font has no room, so every large record gets looked at.
+  var limits = [Room { above: 0, below: 0 }; packed_fonts + 1]
+  for font, room in rooms.first_items(packed_fonts) {
+    invariant every k in 0..font { limits[k] == rooms[k] }
+    invariant limits[packed_fonts].above == 0
+
+    limits[font] = room
+  }
+
+  prove every i, record in @all {
+    is_marked(@words[i], limits) == (not is_small(record) or is_clipped(record, rooms[record.font]))
+  } by {
+    unpacks(record)
+  }
+
+  var found = List<Record>(), next_large: Size = 0, start: Size = 0
+  while start < @words.size {
+    invariant start <= @words.size and @has_found(found, next_large, rooms, start)
+
+    group = @words[start..min(start + 64, @words.size)]
     for step in 0..8 { group.prefetch(64 + 8 * step) }
 
-    // Which lines are clipped is hard to predict, so they're marked without a branch.
-    var marks: u64 = 0
-    for word in reverse group {
-      record = unpack(word)
-      marks = (marks <<% 1) | u64(is_clipped(record, limits[record.font]))
-    }
-
+    var marks = marks_of(group, limits)
+    spec var seen = 0
     while marks != 0 {
-      word = group[marks.trailing_zeros()]
-      marks &= marks - 1
-      if word != placeholder {
-        visit(unpack(word))
+      invariant 0 <= seen <= group.size and @has_found(found, next_large, rooms, start + seen)
+      invariant every k in 0..64 {
+        has_bit(marks, k) == (seen <= k < group.size and is_marked(group[k], limits))
+      }
+
+      at = masks.first_set_bit(marks)
+      marks = masks.clear_first_set_bit(marks)
+      prove seen <= at < group.size and every k in seen..at { not is_marked(group[k], limits) }
+      proof skips(self, rooms, start + seen, start + at)
+      proof steps(self, rooms, start + at)
+      proof unpacks(@all[start + at])
+      spec seen = at + 1
+
+      if group[at] != placeholder {
+        found.push(unpack(group[at]))
         continue
       }
 
       record = @large[next_large]
       next_large += 1
-      if is_clipped(record, rooms[record.font]) { visit(record) }
+      if is_clipped(record, rooms[record.font]) { found.push(record) }
     }
+
+    prove every k in seen..group.size { not is_marked(group[k], limits) }
+    proof skips(self, rooms, start + seen, start + group.size)
+    start += group.size
   }
+
+  found
 }
 
-inline fn is_clipped(record: Record, room: Room) -> Bool {
+pub spec fn clipped_among(records: [Record], rooms: [Room]) -> [Record] {
+  records.filter(record => rooms.get(record.font) is some(room) and is_clipped(record, room))
+}
+
+// Which lines are clipped is hard to predict, so they're marked without a branch.
+inline fn marks_of(words: [u64], limits: [Room; packed_fonts + 1]) -> u64 {
+  require words.size <= 64
+  claim every k in 0..64 {
+    has_bit(result, k) == (k < words.size and is_marked(words[k], limits))
+  }
+
+  var marks: u64 = 0
+  for at, word in reverse words {
+    invariant every k in 0..64 {
+      has_bit(marks, k) == (at + k < words.size and is_marked(words[at + k], limits))
+    }
+
+    proof shifts_in(marks, is_marked(word, limits))
+    marks = (marks <<% 1) | u64(is_marked(word, limits))
+  }
+
+  marks
+}
+
+inline fn is_marked(word: u64, limits: [Room; packed_fonts + 1]) -> Bool {
+  record = unpack(word)
+  is_clipped(record, limits[record.font])
+}
+
+pub inline fn is_clipped(record: Record, room: Room) -> Bool {
   (record.above > room.above) | (record.below > room.below) | (record.excess_width > 0)
 }

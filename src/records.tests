@@ -1,8 +1,7 @@
 fn clipped(all: [Record], rooms: [Room]) -> List<Record> {
-  var records = Records(), found = List<Record>()
+  var records = Records()
   for record in all { records.add(record) }
-  records.each_clipped(rooms, record => found.push(record))
-  found
+  records.clipped(rooms)
 }
 
 test "records come back whole and in order, on both sides of each field's limit" {

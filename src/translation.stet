@@ -5,7 +5,7 @@ part proofs/translation
 import parallel
 import ./cell { Cell, Component, Setting }
 import ./ink { InkBox }
-import ./line { Excess, Line }
+import ./line { Excess, Line, Record }
 import ./planes { Gauge, Room, Store }
 import ./records { Records }
 import ./spans { Spans }
@@ -66,6 +66,12 @@ pub type Translation {
     @fonts.get(line.units_per_em) is some(font) and font.holds(line)
   }
   claim every units_per_em, font in @fonts { font.is_tight(units_per_em, @lines) }
+  claim @records.all.size == @lines.size
+  claim every i, record in @records.all {
+    record.font < @fonts.size
+      and @fonts.key_at(record.font) == @lines[i].units_per_em
+      and record == @lines[i].record(record.font, @component.design.font_size, @component.max_width)
+  }
 
 pub fn Translation.new(language: Str, take component: Component) -> Translation {
   Translation { slot: Slot(language, component.name), component }
@@ -234,13 +240,42 @@ pub fn Translation.count_overflows(self, store: Store, candidates: [Setting]) ->
   totals
 }
 
-// Passes on the key and the excess of each line that the design would clip on a baseline, in order.
-pub inline fn Translation.each_clipped_line(self, baseline: Pixels, visit: fn(Size, Excess)) {
+// Whether the design, moved to a baseline, would clip one of the lines that have this key.
+pub spec fn Translation.clips(self, key: Int, baseline: Pixels) -> Bool {
+  baseline <= @component.design.line_height and any line in @lines {
+    line.key == key
+      and not line.is_inside(Setting { ..@component.design, baseline }, @component.max_width)
+  }
+}
+
+// Returns the records of the lines that the design would clip on a baseline, in order.
+pub fn Translation.clipped_lines(self, baseline: Pixels) -> List<Record> {
+  require baseline <= @component.design.line_height
+  claim every key: Size {
+    @clips(key, baseline) == any record in result { record.key == key }
+  }
+
+  claim every record in result { record.font < @fonts.size }
+
   design = Setting { ..@component.design, baseline }
   rooms = @fonts.map((units_per_em, _) => room_of(design, units_per_em))
-  @records.each_clipped(rooms, record => {
-    visit(record.key, record.excess(design, @fonts.key_at(record.font)))
-  })
+  prove every i, record in @records.all {
+    records.is_clipped(record, rooms[record.font])
+      == not @lines[i].is_inside(design, @component.max_width)
+  } by {
+    clipped_means_outside(@lines[i], record.font, design, @component.max_width)
+  }
+
+  proof filter_is(
+    @records.all,
+    record => rooms.get(record.font) is some(room) and records.is_clipped(record, room),
+  )
+  @records.clipped(rooms)
+}
+
+// Returns how much more room a line needs than the design gives it on a baseline.
+pub inline fn Translation.excess(self, record: Record, baseline: Pixels) -> Excess {
+  record.excess(Setting { ..@component.design, baseline }, @fonts.key_at(record.font))
 }
 
 // Edges are whole numbers, so rounding the room down doesn't change which of them are inside it.

@@ -58,3 +58,13 @@ proof fn font_bounds_are_exact(member: Translation, units_per_em: UnitsPerEm) {
 
   glyphs_come_from_lines(member.lines, units_per_em)
 }
+
+proof fn clipped_means_outside(each: Line, font: Size, setting: Setting, max_width: Pixels?) {
+  spec record = each.record(font, setting.font_size, max_width)
+  claim records.is_clipped(record, room_of(setting, each.units_per_em))
+    == not each.is_inside(setting, max_width)
+
+  line.reach_is_exact(each, setting.baseline, setting.font_size)
+  line.reach_is_exact(each, setting.line_height - setting.baseline, setting.font_size)
+  line.reach_is_exact(each, max_width else 0, setting.font_size)
+}

@@ -1,0 +1,55 @@
+// Why the packed words give back the records that were added.
+
+part of records
+
+spec fn word_of(record: Record) -> u64 {
+  if is_small(record) { pack(record) } else { placeholder }
+}
+
+proof fn unpacks(record: Record) {
+  claim if is_small(record) {
+    unpack(pack(record)) == record and pack(record) != placeholder
+  }
+}
+
+proof fn shifts_in(marks: u64, mark: Bool) {
+  claim every k in 0..64 {
+    has_bit((marks <<% 1) | u64(mark), k) == if k == 0 { mark } else { has_bit(marks, k - 1) }
+  }
+}
+
+// The records before `end` have been dealt with.
+spec fn Records.has_found(self, found: [Record], next_large: Int, rooms: [Room], end: Int) -> Bool {
+  require 0 <= end <= @all.size
+
+  found == clipped_among(@all[..end], rooms) and next_large == large_among(@all[..end]).size
+}
+
+proof fn steps(records: Records, rooms: [Room], at: Int) {
+  require 0 <= at < records.all.size, records.all[at].font < rooms.size
+
+  spec record = records.all[at]
+  spec large = large_among(records.all[..at]).size
+  claim clipped_among(records.all[..at + 1], rooms)
+    == clipped_among(records.all[..at], rooms)
+      + if is_clipped(record, rooms[record.font]) { [record] } else { [] }
+  claim large_among(records.all[..at + 1]).size == large + Int(not is_small(record))
+  claim is_small(record) or records.large.get(large) == record
+
+  prove records.all == records.all[..at + 1] + records.all[at + 1..]
+  filter_join(records.all[..at + 1], records.all[at + 1..], each => not is_small(each))
+}
+
+proof fn skips(records: Records, rooms: [Room], from: Int, to: Int) {
+  require 0 <= from <= to <= records.all.size
+  require every i in from..to {
+    record = records.all[i]
+    record.font < rooms.size and is_small(record) and not is_clipped(record, rooms[record.font])
+  }
+
+  decreases to - from
+  claim clipped_among(records.all[..to], rooms) == clipped_among(records.all[..from], rooms)
+  claim large_among(records.all[..to]) == large_among(records.all[..from])
+
+  if from < to { skips(records, rooms, from, to - 1) }
+}
