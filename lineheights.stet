@@ -79,9 +79,7 @@ pub type Catalog {
 }
   claim is_grid(@translations, @languages.all, @components.all)
   claim @recent.component_of_key.size == @keys.all.size and @recent.key <= @keys.all.size
-  claim every member in @translations {
-    every added in member.lines { added.key < @keys.all.size }
-  }
+  claim every member in @translations { member.has_keys_below(@keys.all.size) }
 
 spec fn Catalog.has(self, slot: Slot) -> Bool {
   any member in @translations { member.slot == slot }
@@ -274,7 +272,9 @@ pub fn Catalog.share_row(edit self, slots: [Slot]) fails UnknownSlot {
 pub fn Catalog.recommend(self) -> Map<Slot, Advice> {
   claim every slot, _ in result { @has(slot) }
   claim every index, member in @translations {
-    result.get(member.slot) is some(answer) and answer.verdict.is_right(member, @row_of(index))
+    result.get(member.slot) is some(answer)
+      and answer.verdict.is_right(member, @row_of(index))
+      and answer.names_culprits(@row_of(index), @keys.all)
   }
 
   // Slots on a shared row have the same baseline.
@@ -289,11 +289,13 @@ pub fn Catalog.recommend(self) -> Map<Slot, Advice> {
   }
 
   rows = @members_by_row()
+  proof rows_are_apart(self, rows)
   answers = parallel.filled_by(rows.size, row => advice.for_row(rows.value_at(row), @keys))
-  prove every row in 0..rows.size { advice.suits_row(answers[row], rows.value_at(row)) }
+  prove every row in 0..rows.size {
+    advice.suits_row(answers[row], rows.value_at(row), @keys.all)
+  }
 
   spec all = answers
-  proof rows_are_apart(self, rows)
   var plan = Map<Slot, Advice>()
   for row, row_answers in take answers {
     invariant every slot, _ in plan { @has(slot) }

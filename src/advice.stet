@@ -59,9 +59,20 @@ spec fn is_deep_enough(members: [read Translation], baseline: Int) -> Bool {
   every member in members { member.fits_above(baseline) }
 }
 
-pub spec fn suits_row(answers: [Advice], members: [read Translation]) -> Bool {
+// The culprits are judged on the baseline of the row's designs that's nearest the top.
+pub spec fn Advice.names_culprits(self, members: [read Translation], keys: [Text]) -> Bool {
+  any highest in members {
+    baseline = highest.component.design.baseline
+    (every member in members { baseline <= member.component.design.baseline })
+      and culprits.are_exact(@culprits.value, members, baseline, keys)
+      and culprits.is_worst_first(@culprits.value)
+  }
+}
+
+pub spec fn suits_row(answers: [Advice], members: [read Translation], keys: [Text]) -> Bool {
   answers.size == members.size and every i, answer in answers {
     answer.verdict.is_right(members[i], members)
+      and answer.names_culprits(members, keys)
       and answer.verdict.lines_up_with(answers[0].verdict)
   }
 }
@@ -69,9 +80,13 @@ pub spec fn suits_row(answers: [Advice], members: [read Translation]) -> Bool {
 // Returns advice for each member of a row, in order.
 pub fn for_row(members: [read Translation], keys: Names) -> List<Advice> {
   require not members.is_empty()
-  claim suits_row(result, members)
+  proved require every member in members { member.has_keys_below(keys.all.size) }
+  claim suits_row(result, members, keys.all)
 
   baseline = row.design_baseline(members.map(member => member.cell()))
+  prove every member in members { baseline <= member.component.design.baseline }
+  prove any member in members { baseline == member.component.design.baseline }
+
   named = Frozen.of(culprits.of_row(members, baseline, keys))
   verdicts(members).map(verdict => Advice { verdict, culprits: named })
 }

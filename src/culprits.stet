@@ -11,14 +11,62 @@ pub data Culprit { slot: Slot, key: Text, excess: Excess }
 // A culprit with numbers in place of its names, which is much cheaper to merge and sort.
 data Suspect { member: Size, key: Size, excess: Excess }
 
+// Whether these are all the strings that the design would clip on a baseline, and no others.
+pub spec fn are_exact(
+  culprits: [Culprit],
+  members: [read Translation],
+  baseline: Pixels,
+  keys: [Text],
+) -> Bool {
+  (every culprit in culprits {
+    any member in members {
+      any number, key in keys {
+        culprit.slot == member.slot and culprit.key == key and member.clips(number, baseline)
+      }
+    }
+  })
+    and every member in members {
+      every number, key in keys {
+        if member.clips(number, baseline) {
+          any culprit in culprits { culprit.slot == member.slot and culprit.key == key }
+        }
+      }
+    }
+}
+
+pub spec fn is_worst_first(culprits: [Culprit]) -> Bool {
+  every i in 1..culprits.size { culprits[i - 1].excess.total() >= culprits[i].excess.total() }
+}
+
+spec fn has_suspect(suspects: [Suspect], member: Int, key: Int) -> Bool {
+  any suspect in suspects { suspect.member == member and suspect.key == key }
+}
+
 // Returns the culprits worst first. A string that wraps has several lines with one key. It's named
 // once, with the worst of each side.
 pub fn of_row(members: [read Translation], baseline: Pixels, keys: Names) -> List<Culprit> {
+  proved require every member in members { baseline <= member.component.design.line_height }
+  proved require every member in members { member.has_keys_below(keys.all.size) }
+  claim are_exact(result, members, baseline, keys.all)
+  claim is_worst_first(result)
+
   var suspects = List<Suspect>()
-  for number, member in members { add_suspects(edit suspects, number, member, baseline) }
+  for number, member in members {
+    invariant are_suspects(suspects, members[..number], baseline)
+
+    add_suspects(edit suspects, number, member, baseline)
+  }
 
   suspects.sort_by_int(suspect => -suspect.excess.total())
-  List.filled_by(suspects.size, index => {
+  prove every i in 1..suspects.size { suspects[i - 1].excess.total() >= suspects[i].excess.total() }
+  prove are_suspects(suspects, members, baseline)
+  prove every suspect in suspects {
+    suspect.member < members.size
+      and suspect.key < keys.all.size
+      and members[suspect.member].clips(suspect.key, baseline)
+  }
+
+  named = List.filled_by(suspects.size, index => {
     if suspects.get(index + 8) is some(coming) { keys.prefetch(coming.key) }
     suspect = suspects[index]
     Culprit {
@@ -27,12 +75,57 @@ pub fn of_row(members: [read Translation], baseline: Pixels, keys: Names) -> Lis
       excess: suspect.excess,
     }
   })
+
+  prove every i, suspect in suspects {
+    named[i].slot == members[suspect.member].slot
+      and named[i].key == keys.all[suspect.key]
+      and named[i].excess == suspect.excess
+  }
+
+  named
+}
+
+spec fn are_suspects(suspects: [Suspect], members: [read Translation], baseline: Pixels) -> Bool {
+  (every suspect in suspects {
+    suspect.member < members.size and members[suspect.member].clips(suspect.key, baseline)
+  })
+    and every number, member in members {
+      every key: Size {
+        if member.clips(key, baseline) { has_suspect(suspects, number, key) }
+      }
+    }
 }
 
 fn add_suspects(edit suspects: List<Suspect>, number: Size, member: Translation, baseline: Pixels) {
+  proved require baseline <= member.component.design.line_height
+  claim (old suspects).is_prefix_of(suspects)
+  claim every suspect in suspects[old suspects.size..] {
+    suspect.member == number and member.clips(suspect.key, baseline)
+  }
+
+  claim every key: Size {
+    if member.clips(key, baseline) { has_suspect(suspects[old suspects.size..], number, key) }
+  }
+
   first = suspects.size
   var last_key = -1, is_in_order = true
-  for record in member.clipped_lines(baseline) {
+  clipped = member.clipped_lines(baseline)
+  for done, record in clipped {
+    invariant (old suspects).is_prefix_of(suspects)
+    invariant if done == 0 {
+      last_key == -1
+    } else {
+      suspects.size > first and suspects[suspects.size - 1].key == last_key
+    }
+
+    invariant every i in first..suspects.size {
+      suspects[i].member == number and member.clips(suspects[i].key, baseline)
+    }
+
+    invariant every i in 0..done {
+      any j in first..suspects.size { suspects[j].key == clipped[i].key }
+    }
+
     (key, excess) = (record.key, member.excess(record, baseline))
     if key == last_key {
       edit last = suspects[suspects.size - 1]
@@ -50,8 +143,19 @@ fn add_suspects(edit suspects: List<Suspect>, number: Size, member: Translation,
 }
 
 fn merge_by_key(suspects: [Suspect]) -> List<Suspect> {
+  claim every kept in result { has_suspect(suspects, kept.member, kept.key) }
+  claim every suspect in suspects {
+    any kept in result { kept.key == suspect.key }
+  }
+
   var merged = Map<Size, Suspect>()
-  for suspect in suspects {
+  for done, suspect in suspects {
+    invariant every key, kept in merged {
+      kept.key == key and has_suspect(suspects, kept.member, key)
+    }
+
+    invariant every i in 0..done { merged.has(suspects[i].key) }
+
     edit worst = merged.get_or_insert(suspect.key, suspect)
     worst.excess = worst.excess.union(suspect.excess)
   }

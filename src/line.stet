@@ -25,7 +25,7 @@ pub inline fn Line.new(
 }
 
 // The whole pixels by which ink passes the top, the bottom and the width of a line box.
-pub data Excess { above: Int, below: Int, width: Int }
+pub data Excess { above: Size, below: Size, width: Size }
 
 pub fn Excess.total(self) -> Int { @above + @below + @width }
 

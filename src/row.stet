@@ -16,6 +16,8 @@ Cost is Ordered
 // that is inside every cell's line box.
 pub fn design_baseline(cells: [Cell]) -> Pixels {
   require not cells.is_empty()
+  claim every cell in cells { result <= cell.component.design.baseline }
+  claim any cell in cells { result == cell.component.design.baseline }
 
   cells.map(cell => cell.component.design.baseline).min() else panic("a row has a cell")
 }

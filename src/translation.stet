@@ -240,6 +240,10 @@ pub fn Translation.count_overflows(self, store: Store, candidates: [Setting]) ->
   totals
 }
 
+pub spec fn Translation.has_keys_below(self, count: Int) -> Bool {
+  every line in @lines { line.key < count }
+}
+
 // Whether the design, moved to a baseline, would clip one of the lines that have this key.
 pub spec fn Translation.clips(self, key: Int, baseline: Pixels) -> Bool {
   baseline <= @component.design.line_height and any line in @lines {

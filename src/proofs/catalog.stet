@@ -118,7 +118,9 @@ proof fn row_has_its_members(catalog: Catalog, end: Int, row: Int) {
 proof fn rows_are_apart(catalog: Catalog, rows: Map<Size, List<read Translation>>) {
   require catalog.has_rows(rows, catalog.translations.size)
   claim every row in 0..rows.size {
-    every member in rows.value_at(row) { catalog.has(member.slot) }
+    every member in rows.value_at(row) {
+      catalog.has(member.slot) and member.has_keys_below(catalog.keys.all.size)
+    }
   }
 
   claim every row in 0..rows.size {
@@ -139,7 +141,7 @@ proof fn rows_are_apart(catalog: Catalog, rows: Map<Size, List<read Translation>
   prove every row in 0..rows.size {
     (every member in rows.value_at(row) {
       any index, each in catalog.translations {
-        catalog.rows.smallest_in_set(index) == rows.key_at(row) and member.slot == each.slot
+        catalog.rows.smallest_in_set(index) == rows.key_at(row) and identical(member, each)
       }
     })
       and every j, later in rows.value_at(row) {
@@ -157,7 +159,10 @@ proof fn answers_each_slot(
   plan: Map<Slot, Advice>,
 ) {
   require catalog.has_rows(rows, catalog.translations.size), answers.size == rows.size
-  require every row in 0..rows.size { advice.suits_row(answers[row], rows.value_at(row)) }
+  require every row in 0..rows.size {
+    advice.suits_row(answers[row], rows.value_at(row), catalog.keys.all)
+  }
+
   require every row in 0..rows.size {
     is_filed(plan, rows.value_at(row), answers[row], answers[row].size)
   }
@@ -165,6 +170,7 @@ proof fn answers_each_slot(
   claim every index, member in catalog.translations {
     plan.get(member.slot) is some(answer)
       and answer.verdict.is_right(member, catalog.row_of(index))
+      and answer.names_culprits(catalog.row_of(index), catalog.keys.all)
       and rows.position(catalog.rows.smallest_in_set(index)) is some(row)
       and answers[row].first() is some(first)
       and answer.verdict.lines_up_with(first.verdict)
