@@ -3,6 +3,8 @@
 // A plane holds one bit of every span in its block, so one vector instruction takes a step in
 // comparing all of them. The high planes are nearly always zero, and aren't stored.
 
+part proofs/planes
+
 import ./ink { InkBox }
 
 // How far a box goes above the baseline, in the low 16 bits, and below it, in the high 16. Zero
@@ -22,7 +24,14 @@ type Plane = [u32; 16]
 type BitCount = u8 where it <= 16
 
 // Where a block's planes are. Those for above come first, and each side starts at its lowest bit.
-pub type Block { page: u32, start: u16, above_bits: BitCount, below_bits: BitCount }
+pub type Block {
+  page: u32,
+  start: u16,
+  above_bits: BitCount,
+  below_bits: BitCount,
+  pub readonly spans: ProofOnly<List<Span>>,
+}
+  claim @spans.size == block_size
 
 // All of a catalog's blocks share large pages, which never move and are cheap to allocate.
 pub type Store { pages: List<List<Plane>> = [] }
@@ -31,8 +40,28 @@ const page_size = 4096
 
 pub fn Store.new() -> Store { Store {} }
 
+// Whether the block's place in the store has the planes of its spans.
+pub spec fn Store.holds(self, block: Block) -> Bool {
+  opaque
+
+  @has_room_for(block)
+    and are_planes(
+      @pages[block.page][block.start..],
+      block.above_bits,
+      block.below_bits,
+      block.spans,
+    )
+}
+
+// Whether the store has only grown since `before`.
+pub spec fn Store.extends(self, before: Store) -> Bool {
+  before.pages.size <= @pages.size
+    and every index, page in before.pages { page.is_prefix_of(@pages[index]) }
+}
+
 pub fn Store.add(edit self, spans: [Span]) -> Block {
   require spans.size == block_size
+  claim result.spans == spans and @holds(result) and @extends(old self)
 
   if @pages.last() is not some(last) or last.size + 32 > page_size {
     // The first page grows as it's filled, so that a small store stays small.
@@ -43,7 +72,7 @@ pub fn Store.add(edit self, spans: [Span]) -> Block {
   page = @pages.size - 1
   start = @pages[page].size
   (above_bits, below_bits) = append_planes(spans, edit @pages[page])
-  Block { page: u32(page), start: u16(start), above_bits, below_bits }
+  Block { page: u32(page), start: u16(start), above_bits, below_bits, spans: proof_only(spans) }
 }
 
 inline fn Store.planes(self, block: Block) -> [Plane] {
@@ -53,52 +82,130 @@ inline fn Store.planes(self, block: Block) -> [Plane] {
 
 simd fn append_planes(spans: [Span], edit page: List<Plane>) -> (BitCount, BitCount) {
   require spans.size == block_size
+  claim (old page).is_prefix_of(page) and page.size == old page.size + result.0 + result.1
+  claim are_planes(page[old page.size..], result.0, result.1, spans)
 
   // Each lane holds a matrix of 32 spans by 32 bits, which five rounds of swaps transpose. They go
   // a few rows at a time, so that those stay in registers.
   var planes: [Plane; 32] = [[0; 16]; 32], used: Plane = [0; 16]
   for group in 0..4 {
+    invariant every row in 0..group * 8 { is_half_done(planes[row], row, spans) }
+    invariant has_bits_of(used, spans, group * 8)
+
     var rows: [Plane; 8] = [[0; 16]; 8]
     for row in 0..8 {
-      for k in 0..16 { rows[row][k] = spans[(group * 8 + row) * 16 + k] }
-      for k in 0..16 { used[k] |= rows[row][k] }
+      invariant every done in 0..row {
+        every k in 0..16 { rows[done][k] == span_at(spans, group * 8 + done, k) }
+      }
+
+      invariant has_bits_of(used, spans, group * 8 + row)
+
+      load_row(spans, group * 8 + row, edit rows[row], edit used)
     }
 
-    swap_bits(edit rows, 1, 1, 0x5555_5555)
-    swap_bits(edit rows, 2, 2, 0x3333_3333)
-    swap_bits(edit rows, 4, 4, 0x0f0f_0f0f)
+    transpose_bits(edit rows)
+    prove every row in 0..8 { is_half_done(rows[row], group * 8 + row, spans) }
     for row in 0..8 { planes[group * 8 + row] = rows[row] }
   }
 
   for group in 0..8 {
+    invariant every row in 0..32 {
+      if row % 8 < group {
+        is_plane(planes[row], row, spans)
+      } else {
+        is_half_done(planes[row], row, spans)
+      }
+    }
+
     var rows = [planes[group], planes[group + 8], planes[group + 16], planes[group + 24]]
-    swap_bits(edit rows, 1, 8, 0x00ff_00ff)
-    swap_bits(edit rows, 2, 16, 0x0000_ffff)
+    spec before = rows
+    prove every row in 0..4 { is_half_done(rows[row], group + 8 * row, spans) }
+    transpose_bytes(edit rows)
+    proof finishes_planes(before, rows, group, spans)
     for row in 0..4 { planes[group + 8 * row] = rows[row] }
   }
 
   var bits: Span = 0
-  for k in 0..16 { bits |= used[k] }
+  for k in 0..16 {
+    invariant every done in 0..k { used[done] & bits == used[done] }
+
+    bits |= used[k]
+  }
+
   (above_bits, below_bits) = ((bits & 0xffff).bit_width(), (bits >> 16).bit_width())
+  proof needs_no_more_bits(used, bits, spans)
   page.extend(planes[..above_bits])
   page.extend(planes[16..16 + below_bits])
   (u8(above_bits), u8(below_bits))
 }
 
+inline fn load_row(spans: [Span], row: Int, edit lanes: Plane, edit used: Plane) {
+  require spans.size == block_size, 0 <= row < 32
+  claim every k in 0..16 {
+    lanes[k] == span_at(spans, row, k) and used[k] == (old used)[k] | lanes[k]
+  }
+
+  for k in 0..16 { lanes[k] = spans[row * 16 + k] }
+  for k in 0..16 { used[k] |= lanes[k] }
+}
+
+// In each byte of each lane, transposes the eight rows by eight bits.
+inline fn transpose_bits(edit rows: [Plane; 8]) {
+  claim every row in 0..8 {
+    every k in 0..16 {
+      every bit in 0..32 {
+        has_bit32(rows[row][k], bit) == has_bit32((old rows)[bit % 8][k], bit - bit % 8 + row)
+      }
+    }
+  }
+
+  swap_bits(edit rows, 1, 1, 0x5555_5555)
+  swap_bits(edit rows, 2, 2, 0x3333_3333)
+  swap_bits(edit rows, 4, 4, 0x0f0f_0f0f)
+}
+
+// In each lane, transposes the four rows by four bytes.
+inline fn transpose_bytes(edit rows: [Plane; 4]) {
+  claim are_bytes_transposed(old rows, rows)
+
+  swap_bits(edit rows, 1, 8, 0x00ff_00ff)
+  swap_bits(edit rows, 2, 16, 0x0000_ffff)
+}
+
 // For each pair of rows that are `apart`, trades the second's bits under the mask for the first's
 // bits that are `shift` higher.
 inline fn swap_bits<n>(edit rows: [Plane; n], apart: Int, shift: Int, mask: u32) {
-  for first in 0..n {
-    if first & apart == 0 {
-      var change: Plane = [0; 16]
-      for k in 0..16 {
-        change[k] = ((rows[first][k] >> shift) ^ rows[first | apart][k]) & mask
-      }
+  proved require (n == 4 or n == 8)
+    and (apart == 1 or apart == 2 or apart == 4)
+    and apart < n
+    and 0 <= shift < 32
+  claim are_swapped(old rows, rows, n, apart, shift, mask)
 
-      for k in 0..16 { rows[first | apart][k] ^= change[k] }
-      for k in 0..16 { rows[first][k] ^= change[k] <<% shift }
+  for first in 0..n {
+    invariant are_swapped(old rows, rows, first, apart, shift, mask)
+
+    prove (first & apart == 0) == is_first(first, apart)
+        and (first & apart != 0 or first | apart == first + apart) by {
+      cases apart == 1, apart == 2, first
+    }
+
+    if first & apart == 0 {
+      (low, high) = swap_pair(rows[first], rows[first | apart], shift, mask)
+      rows[first] = low
+      rows[first | apart] = high
     }
   }
+}
+
+inline fn swap_pair(first: Plane, second: Plane, shift: Int, mask: u32) -> (Plane, Plane) {
+  require 0 <= shift < 32
+  claim is_swapped(first, second, result.0, result.1, shift, mask)
+
+  var change: Plane = [0; 16], low = first, high = second
+  for k in 0..16 { change[k] = ((first[k] >> shift) ^ second[k]) & mask }
+  for k in 0..16 { high[k] ^= change[k] }
+  for k in 0..16 { low[k] ^= change[k] <<% shift }
+  (low, high)
 }
 
 // The font units that a line box has above and below its baseline.
