@@ -79,7 +79,9 @@ pub type Catalog {
 }
   claim is_grid(@translations, @languages.all, @components.all)
   claim @recent.component_of_key.size == @keys.all.size and @recent.key <= @keys.all.size
-  claim every member in @translations { member.has_keys_below(@keys.all.size) }
+  claim every member in @translations {
+    member.has_keys_below(@keys.all.size) and member.is_in(@store)
+  }
 
 spec fn Catalog.has(self, slot: Slot) -> Bool {
   any member in @translations { member.slot == slot }
@@ -145,6 +147,7 @@ pub fn Catalog.new(languages: [Str], components: [Component]) -> Catalog fails D
   var catalog = Catalog {}
   for done, component in components {
     invariant catalog.translations.size == done * languages.size
+    invariant every member in catalog.translations { member.is_in(catalog.store) }
     invariant is_started(catalog.translations, languages, components)
     invariant catalog.languages.all == if done == 0 { languages[..0] } else { languages }
     invariant languages.is_empty()
@@ -156,6 +159,7 @@ pub fn Catalog.new(languages: [Str], components: [Component]) -> Catalog fails D
       invariant catalog.translations.size == done * languages.size + at
       invariant is_started(catalog.translations, languages, components)
       invariant catalog.languages.all == if done == 0 { languages[..at] } else { languages }
+      invariant every member in catalog.translations { member.is_in(catalog.store) }
       invariant at == 0 or first == done * languages.size
 
       proof names.are_distinct(catalog.languages)
@@ -213,6 +217,9 @@ pub simd fn Catalog.add_line(
   @recent.language = language
   edit target = @translations[component * @languages.count() + language]
   target.add_line(edit @store, @recent.key, units_per_em, glyphs)
+  prove every member in old @translations { member.is_in(@store) } by {
+    translation.still_in(old @store, @store, member)
+  }
 }
 
 // Returns the bounds of all the slot's ink, with an entry for each units_per_em that its lines use.

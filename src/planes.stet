@@ -3,7 +3,7 @@
 // A plane holds one bit of every span in its block, so one vector instruction takes a step in
 // comparing all of them. The high planes are nearly always zero, and aren't stored.
 
-part proofs/planes
+part proofs/planes, proofs/counting
 
 import ./ink { InkBox }
 
@@ -75,7 +75,30 @@ pub fn Store.add(edit self, spans: [Span]) -> Block {
   Block { page: u32(page), start: u16(start), above_bits, below_bits, spans: proof_only(spans) }
 }
 
+pub spec fn Store.holds_all(self, blocks: [Block]) -> Bool {
+  every block in blocks { @holds(block) }
+}
+
+// Stores a block of spans, and adds it to a list.
+pub fn Store.add_to(edit self, edit blocks: List<Block>, spans: [Span]) {
+  require spans.size == block_size
+  claim @extends(old self) and if (old self).holds_all(old blocks) { @holds_all(blocks) }
+  claim every room: Room {
+    count_in(blocks, room) == count_in(old blocks, room) + count_out(spans, room)
+  }
+
+  block = @add(spans)
+  proof still_holds_all(old self, self, blocks)
+  blocks.push(block)
+}
+
 inline fn Store.planes(self, block: Block) -> [Plane] {
+  proved require @holds(block)
+  claim result.size == block.above_bits + block.below_bits
+  claim is_side(result[..block.above_bits], 0, block.spans)
+    and is_side(result[block.above_bits..], 16, block.spans)
+
+  proof unfold @holds(block)
   start: Int = block.start
   @pages[block.page][start..start + block.above_bits + block.below_bits]
 }
@@ -218,82 +241,215 @@ type Quartet { zeros: [[u32; 4]; 16], ends: [[u32; 4]; 17] }
 type LimitIndex = u8 where it < max_rooms
 
 // The rooms that are tried in one pass. They often have a side in common, which is compared once.
-type Pass { above: List<Quartet>, below: List<Quartet>, rooms: List<(LimitIndex, LimitIndex)> }
+type Pass {
+  above: List<Quartet>,
+  below: List<Quartet>,
+  rooms: List<(LimitIndex, LimitIndex)>,
+  asked: ProofOnly<List<Room>>,
+} where rooms.size <= max_rooms and above.size <= max_rooms / 4 and below.size <= max_rooms / 4
+  claim @asked.size == @rooms.size
+  claim every i, room in @asked {
+    has_limit(@above, @rooms[i].0, limit_of(room.above))
+      and has_limit(@below, @rooms[i].1, limit_of(room.below))
+  }
 
 const max_rooms = 32
 
 // Some rooms, made ready for counting.
 pub type Gauge { pub readonly rooms: List<Room>, passes: List<Pass> }
+  claim @passes.size == (@rooms.size + max_rooms - 1) / max_rooms
+  claim every index, pass in @passes { pass.asked == rooms_of_pass(@rooms, index) }
 
 pub fn Gauge.new(take rooms: List<Room>) -> Gauge {
-  passes = rooms.chunks(max_rooms).map(group => {
-    var above = List<u16>(), below = List<u16>()
-    pairs = group.map(room => (index_of(edit above, room.above), index_of(edit below, room.below)))
-    Pass { above: quartets_of(above), below: quartets_of(below), rooms: pairs }
-  })
+  claim result.rooms == rooms
 
+  passes =
+    List.filled_by(rooms.size.ceil_div(max_rooms), index => Pass(rooms_of_pass(rooms, index)))
   Gauge { rooms, passes }
 }
 
-fn index_of(edit limits: List<u16>, units: Size) -> LimitIndex {
-  // No span passes 16 bits, so any more room than that makes no difference.
-  limit = u16(min(units, 0xffff))
+fn rooms_of_pass(rooms: [Room], index: Size) -> [Room] {
+  require index * max_rooms < rooms.size
+
+  rooms[index * max_rooms..min((index + 1) * max_rooms, rooms.size)]
+}
+
+fn Pass.new(rooms: [Room]) -> Pass {
+  require rooms.size <= max_rooms
+  claim result.asked == rooms
+
+  var above = List<u16>(), below = List<u16>(), pairs = List<(LimitIndex, LimitIndex)>()
+  for done, room in rooms {
+    invariant pairs.size == done and above.size <= done and below.size <= done
+    invariant every i, pair in pairs {
+      above.get(pair.0) == limit_of(rooms[i].above)
+        and below.get(pair.1) == limit_of(rooms[i].below)
+    }
+
+    pairs.push(
+      (index_of(edit above, limit_of(room.above)), index_of(edit below, limit_of(room.below)))
+    )
+  }
+
+  Pass {
+    above: quartets_of(above),
+    below: quartets_of(below),
+    rooms: pairs,
+    asked: proof_only(rooms),
+  }
+}
+
+// No span passes 16 bits, so any more room than that makes no difference.
+fn limit_of(units: Size) -> u16 { u16(min(units, 0xffff)) }
+
+fn index_of(edit limits: List<u16>, limit: u16) -> LimitIndex {
+  require limits.size < max_rooms
+  claim (old limits).is_prefix_of(limits) and limits.size <= old limits.size + 1
+  claim limits.get(result) == limit
+
   if limits.find(limit) is some(index) { return u8(index) }
   limits.push(limit)
   u8(limits.size - 1)
 }
 
 simd fn quartets_of(take limits: List<u16>) -> List<Quartet> {
-  limits.grow_to(limits.size.round_up(4), 0)
-  List.filled_by(limits.size / 4, index => {
-    var rest = [u32(0); 4], quartet = Quartet { zeros: [[0; 4]; 16], ends: [[0xffff_ffff; 4]; 17] }
-    for k in 0..4 { rest[k] = limits[4 * index + k] }
-    for bit in 0..16 {
-      for k in 0..4 { quartet.zeros[bit][k] = (rest[k] & 1) -% 1 }
-      for k in 0..4 {
-        quartet.ends[bit][k] = if rest[k] == 0 { 0xffff_ffff } else { 0 }
-      }
+  claim result.size == (limits.size + 3) / 4
+  claim every index, limit in limits { has_limit(result, index, limit) }
 
-      for k in 0..4 { rest[k] >>= 1 }
+  limits.grow_to(limits.size.round_up(4), 0)
+  List.filled_by(limits.size / 4, index => quartet_of(limits[4 * index..4 * index + 4]))
+}
+
+inline fn quartet_of(limits: [u16]) -> Quartet {
+  require limits.size == 4
+  claim every k in 0..4 { result.is_limit(k, limits[k], 16) }
+
+  var rest = [u32(0); 4], quartet = Quartet { zeros: [[0; 4]; 16], ends: [[0xffff_ffff; 4]; 17] }
+  for k in 0..4 { rest[k] = limits[k] }
+  for bit in 0..16 {
+    invariant every k in 0..4 {
+      rest[k] == u32(limits[k]) >> bit and quartet.is_limit(k, limits[k], bit)
     }
 
-    quartet
-  })
+    var zeros = [u32(0); 4], ends = [u32(0); 4]
+    for k in 0..4 { zeros[k] = (rest[k] & 1) -% 1 }
+    for k in 0..4 {
+      ends[k] = if rest[k] == 0 { 0xffff_ffff } else { 0 }
+    }
+
+    prove every k in 0..4 {
+      zeros[k] == all_if(not has_bit32(limits[k], bit))
+        and rest[k] >> 1 == u32(limits[k]) >> (bit + 1)
+    }
+
+    quartet.zeros[bit] = zeros
+    quartet.ends[bit] = ends
+    for k in 0..4 { rest[k] >>= 1 }
+  }
+
+  quartet
 }
 
 // The count for so many blocks fits in 32 bits.
 const batch_size = 1 << 16
 
+// How many of the spans stick out of a room, by a plain scan.
+pub spec fn count_out(spans: [Span], room: Room) -> Int {
+  spans.count(span => sticks_out(span, room))
+}
+
+pub inline fn sticks_out(span: Span, room: Room) -> Bool {
+  (span & 0xffff > room.above) | (span >> 16 > room.below)
+}
+
+pub spec fn count_in(blocks: [Block], room: Room) -> Int {
+  claim 0 <= result <= block_size * blocks.size
+
+  blocks.sum(block => count_out(block.spans, room))
+}
+
 // Returns how many of the spans stick out of each room.
 pub fn Gauge.count_spans(self, spans: [Span]) -> List<Int> {
+  claim result.size == @rooms.size
+  claim every i, room in @rooms { result[i] == count_out(spans, room) }
+
   // It's quicker to look at a few spans than to make a block of them.
-  if spans.size * @rooms.size <= block_size {
-    return @rooms.map(room => {
-      spans.count(span => (span & 0xffff > room.above) | (span >> 16 > room.below))
-    })
+  if spans.size <= block_size / max(@rooms.size, 1) {
+    return @rooms.map(room => spans.count(span => sticks_out(span, room)))
   }
 
-  var scratch = Store.new()
-  blocks = spans.chunks(block_size).map(group => {
+  var scratch = Store.new(), blocks = List<Block>(), start: Size = 0
+  while start < spans.size {
+    invariant start <= spans.size and scratch.holds_all(blocks)
+    invariant every room: Room { count_in(blocks, room) == count_out(spans[..start], room) }
+
+    group = spans[start..min(start + block_size, spans.size)]
     var padded: [Span; block_size] = [0; block_size]
     padded[..group.size].copy_from(group)
-    scratch.add(padded)
-  })
+    prove every room: Room {
+      count_out(spans[..start + group.size], room)
+        == count_out(spans[..start], room) + count_out(padded, room)
+    } by {
+      padding_is_ignored(spans, start, group.size, padded, room)
+    }
+
+    scratch.add_to(edit blocks, padded)
+    start += group.size
+  }
 
   @count_blocks(scratch, blocks)
 }
 
 pub fn Gauge.count_blocks(self, store: Store, blocks: [Block]) -> List<Int> {
-  var counts = List.filled(@rooms.size, 0)
-  for batch in blocks.chunks(batch_size) {
-    for index, pass in @passes { pass.count(store, batch, edit counts[index * max_rooms..]) }
+  proved require store.holds_all(blocks)
+  claim result.size == @rooms.size
+  claim every i, room in @rooms { result[i] == count_in(blocks, room) }
+
+  var counts = List.filled(@rooms.size, 0), start: Size = 0
+  while start < blocks.size {
+    invariant start <= blocks.size and counts.size == @rooms.size
+    invariant every i, room in @rooms { counts[i] == count_in(blocks[..start], room) }
+
+    batch = blocks[start..min(start + batch_size, blocks.size)]
+    prove every room: Room {
+      count_in(blocks[..start + batch.size], room)
+        == count_in(blocks[..start], room) + count_in(batch, room)
+    }
+
+    for index, pass in @passes {
+      invariant counts.size == @rooms.size
+      invariant every i, room in @rooms {
+        counts[i] == count_in(
+          blocks[..if i < index * max_rooms { start + batch.size } else { start }],
+          room,
+        )
+      }
+
+      found = pass.count(store, batch)
+      for i in 0..pass.rooms.size {
+        invariant counts.size == @rooms.size
+        invariant every j, room in @rooms {
+          counts[j] == count_in(
+            blocks[..if j < index * max_rooms + i { start + batch.size } else { start }],
+            room,
+          )
+        }
+
+        prove found[i] == count_in(batch, @rooms[index * max_rooms + i])
+        counts[index * max_rooms + i] += found[i]
+      }
+    }
+
+    start += batch.size
   }
 
   counts
 }
 
-simd fn Pass.count(self, store: Store, blocks: [Block], edit counts: [Int]) {
-  require blocks.size <= batch_size, @rooms.size <= max_rooms
+simd fn Pass.count(self, store: Store, blocks: [Block]) -> [u32; max_rooms] {
+  require blocks.size <= batch_size
+  proved require store.holds_all(blocks)
+  claim every i, room in @asked { result[i] == count_in(blocks, room) }
 
   var totals: [Plane; max_rooms] = [[0; 16]; max_rooms]
   var too_tall: [Plane; max_rooms] = [[0; 16]; max_rooms]
@@ -304,6 +460,8 @@ simd fn Pass.count(self, store: Store, blocks: [Block], edit counts: [Int]) {
   }
 
   for index, block in blocks {
+    invariant every i, room in @asked { is_total(totals[i], blocks, index, room) }
+
     planes = store.planes(block)
     compare(planes[..block.above_bits], @above, edit too_tall)
     compare(planes[block.above_bits..], @below, edit too_deep)
@@ -313,41 +471,117 @@ simd fn Pass.count(self, store: Store, blocks: [Block], edit counts: [Int]) {
     coming = store.planes(blocks[min(index + 2, blocks.size - 1)])
     for plane in @rooms.size..coming.size { coming.prefetch(plane) }
     for i in 0..@rooms.size {
+      invariant every j, room in @asked { is_total(totals[j], blocks, index + Int(j < i), room) }
+
       if i < coming.size { coming.prefetch(i) }
       (above, below) = @rooms[i]
       (tall, deep) = (too_tall[above], too_deep[below])
-      var total = totals[i]
-      for k in 0..16 { total[k] +%= u32((tall[k] | deep[k]).count_ones()) }
+      proof marks_greater(
+        planes[..block.above_bits],
+        0,
+        block.spans,
+        @above,
+        above,
+        limit_of(@asked[i].above),
+        tall,
+      )
+      proof marks_greater(
+        planes[block.above_bits..],
+        16,
+        block.spans,
+        @below,
+        below,
+        limit_of(@asked[i].below),
+        deep,
+      )
+      total = add_ones(totals[i], tall, deep)
+      proof adds_block(totals[i], total, tall, deep, blocks, index, @asked[i])
       totals[i] = total
     }
   }
 
+  var counts = [u32(0); max_rooms]
   for i in 0..@rooms.size {
-    var total: u32 = 0
-    for k in 0..16 { total +%= totals[i][k] }
-    counts[i] += total
+    invariant every j in 0..i { counts[j] == count_in(blocks, @asked[j]) }
+
+    prove is_total(totals[i], blocks, blocks.size, @asked[i])
+    counts[i] = add_lanes(totals[i])
   }
+
+  counts
+}
+
+inline fn add_ones(total: Plane, tall: Plane, deep: Plane) -> Plane {
+  claim has_added_ones(total, result, tall, deep)
+
+  var sum = total
+  for k in 0..16 { sum[k] +%= u32((tall[k] | deep[k]).count_ones()) }
+  sum
+}
+
+inline fn add_lanes(lanes: Plane) -> u32 {
+  proved require every k in 0..16 { lanes[k] <= 32 * batch_size }
+  claim result == lane_sum(lanes)
+
+  var total: u32 = 0
+  for k in 0..16 {
+    invariant total == range_list(0, k).sum(lane => lanes[lane]) and total <= k * 32 * batch_size
+
+    total +%= lanes[k]
+  }
+
+  total
 }
 
 // For each limit, sets a bit for each number that's greater. Going up from the lowest bit, each one
 // that differs from the limit's overrules those before it.
 inline fn compare(planes: [Plane], quartets: [Quartet], edit results: [Plane; max_rooms]) {
   require planes.size <= 16, quartets.size <= max_rooms / 4
+  claim every at in 0..4 * quartets.size {
+    is_compared(results[at], planes, quartets[at / 4], at % 4)
+  }
 
   for index, quartet in quartets {
+    invariant every at in 0..4 * index {
+      is_compared(results[at], planes, quartets[at / 4], at % 4)
+    }
+
     var greater: [Plane; 4] = [[0; 16]; 4]
     for bit, plane in planes {
+      invariant every n in 0..4 { is_greater(greater[n], planes, bit, quartet, n) }
+
       for n in 0..4 {
-        zero = quartet.zeros[bit][n]
-        for k in 0..16 {
-          greater[n][k] = (greater[n][k] & plane[k]) | (zero & (greater[n][k] | plane[k]))
-        }
+        invariant every m in 0..4 { is_greater(greater[m], planes, bit + Int(m < n), quartet, m) }
+
+        greater[n] = overrule(greater[n], plane, quartet.zeros[bit][n])
       }
     }
 
     for n in 0..4 {
-      is_in_range = quartet.ends[planes.size][n]
-      for k in 0..16 { results[4 * index + n][k] = greater[n][k] & is_in_range }
+      invariant every at in 0..4 * index + n {
+        is_compared(results[at], planes, quartets[at / 4], at % 4)
+      }
+
+      results[4 * index + n] = masked(greater[n], quartet.ends[planes.size][n])
     }
   }
+}
+
+inline fn overrule(greater: Plane, plane: Plane, zero: u32) -> Plane {
+  claim every k in 0..16 { result[k] == overruled(greater[k], plane[k], zero) }
+
+  var next: Plane = [0; 16]
+  for k in 0..16 {
+    next[k] = (greater[k] & plane[k]) | (zero & (greater[k] | plane[k]))
+  }
+
+  next
+}
+
+inline fn masked(plane: Plane, mask: u32) -> Plane {
+  claim every k in 0..16 { result[k] == plane[k] & mask }
+
+  var kept: Plane = [0; 16]
+  for k in 0..16 { kept[k] = plane[k] & mask }
+  kept
 }

@@ -18,10 +18,21 @@ const buffer_step = 160
 
 pub fn Spans.new() -> Spans { Spans {} }
 
+// Whether this is the store that has the blocks.
+pub spec fn Spans.is_in(self, store: Store) -> Bool { store.holds_all(@blocks) }
+
+pub proof fn still_in(before: Store, after: Store, spans: Spans) {
+  require after.extends(before)
+  claim if spans.is_in(before) { spans.is_in(after) }
+
+  planes.still_holds_all(before, after, spans.blocks)
+}
+
 // Adds a line's boxes, and returns their bounds, or none if they're all blank.
 pub inline fn Spans.add(edit self, edit store: Store, boxes: [InkBox]) -> InkBox? {
   claim (result is not none) == ink.has_ink(boxes)
   claim if result is some(bounds) { bounds.is_bounds_of(boxes) }
+  claim store.extends(old store) and if (old self).is_in(old store) { @is_in(store) }
 
   needed = @pending + boxes.size + scan.slack
   if needed > @buffer.size { @grow_buffer(needed.round_up(buffer_step)) }
@@ -44,9 +55,14 @@ fn Spans.grow_buffer(edit self, size: Size) {
 
 // A count doesn't depend on order, so blocks come off the end and nothing has to move.
 fn Spans.store_blocks(edit self, edit store: Store) {
+  claim store.extends(old store) and if (old self).is_in(old store) { @is_in(store) }
+
   while @pending >= block_size {
+    invariant store.extends(old store)
+      and if (old self).is_in(old store) { store.holds_all(@blocks) }
+
     @pending -= block_size
-    @blocks.push(store.add(@buffer[@pending..@pending + block_size]))
+    store.add_to(edit @blocks, @buffer[@pending..@pending + block_size])
   }
 
   // This gives back the room that a very long line took.
@@ -65,10 +81,14 @@ fn Spans.part_size(self) -> Size { @blocks.size / max(@part_count(), 1) }
 
 // Returns how many boxes stick out of each room. One that only touches an edge isn't counted.
 pub fn Spans.count_part(self, store: Store, gauge: Gauge, part: Size) -> List<Int> {
+  proved require @is_in(store)
+
   gauge.count_blocks(store, @blocks.chunk(part, @part_size()))
 }
 
 pub fn Spans.count_rest(self, store: Store, gauge: Gauge) -> List<Int> {
+  proved require @is_in(store)
+
   var counts = gauge.count_blocks(store, @blocks[@part_count() * @part_size()..])
   for index, count in gauge.count_spans(@buffer[..@pending]) { counts[index] += count }
   for box in @outliers {

@@ -77,6 +77,11 @@ pub fn Translation.new(language: Str, take component: Component) -> Translation 
   Translation { slot: Slot(language, component.name), component }
 }
 
+// Whether this is the store that has the slot's glyphs.
+pub spec fn Translation.is_in(self, store: Store) -> Bool {
+  every _, font in @fonts { font.glyphs.is_in(store) }
+}
+
 pub inline fn Translation.add_line(
   edit self,
   edit store: Store,
@@ -85,13 +90,16 @@ pub inline fn Translation.add_line(
   glyphs: [InkBox],
 ) {
   claim @has_added(old self, key, units_per_em, glyphs)
+  claim store.extends(old store) and if (old self).is_in(old store) { @is_in(store) }
 
   if @last_font >= @fonts.size or @fonts.key_at(@last_font) != units_per_em {
     @last_font = find_font(edit @fonts, units_per_em, glyphs) else return
   }
 
   edit font = @fonts.value_at(@last_font)
-  bounds = font.glyphs.add(edit store, glyphs) else return  // A blank line needs no room.
+  found = font.glyphs.add(edit store, glyphs)
+  proof still_in(old store, store, old self)
+  bounds = found else return  // A blank line needs no room.
   line = Line(key, bounds, units_per_em, glyphs)
   font.bounds = font.bounds.union(bounds)
   font.widest = max(font.widest, line.reach().width.units)
@@ -210,6 +218,8 @@ pub fn Translation.ink_bounds(self) -> Map<UnitsPerEm, InkBox> {
 }
 
 pub fn Translation.count_overflows(self, store: Store, candidates: [Setting]) -> List<Overflows> {
+  proved require @is_in(store)
+
   var totals = List.filled(candidates.size, Overflows { lines: 0, glyphs: 0 })
   for font in 0..@fonts.size {
     glyphs = @fonts.value_at(font).glyphs

@@ -50,7 +50,18 @@ spec fn Store.has_room_for(self, block: Block) -> Bool {
     and block.start + block.above_bits + block.below_bits <= @pages[block.page].size
 }
 
-pub proof fn still_holds(before: Store, after: Store, block: Block) {
+pub proof fn still_holds_all(before: Store, after: Store, blocks: [Block]) {
+  require after.extends(before)
+  claim if before.holds_all(blocks) { after.holds_all(blocks) }
+
+  prove every block in blocks {
+    if before.holds(block) { after.holds(block) }
+  } by {
+    still_holds(before, after, block)
+  }
+}
+
+proof fn still_holds(before: Store, after: Store, block: Block) {
   require before.holds(block), after.extends(before)
   claim after.holds(block)
 

@@ -68,3 +68,14 @@ proof fn clipped_means_outside(each: Line, font: Size, setting: Setting, max_wid
   line.reach_is_exact(each, setting.line_height - setting.baseline, setting.font_size)
   line.reach_is_exact(each, max_width else 0, setting.font_size)
 }
+
+pub proof fn still_in(before: Store, after: Store, member: Translation) {
+  require after.extends(before)
+  claim if member.is_in(before) { member.is_in(after) }
+
+  prove every _, font in member.fonts {
+    if font.glyphs.is_in(before) { font.glyphs.is_in(after) }
+  } by {
+    spans.still_in(before, after, font.glyphs)
+  }
+}
