@@ -20,19 +20,31 @@ type Edges {
 }
 
 // For each mask of blank lanes, the other lanes in order.
+type LaneTable { lists: [[Lane; 8]; 256] }
+  claim every mask in 0..256 { lists_lanes(@lists[mask], u32(mask), 8) }
+
 const inked_lanes = list_inked_lanes()
 
-fn list_inked_lanes() -> [[Lane; 8]; 256] {
+fn list_inked_lanes() -> LaneTable {
   var lists: [[Lane; 8]; 256] = [[0; 8]; 256]
-  for mask, edit list in lists {
-    var count = 0
-    for lane in 0..8 {
-      list[count] = u8(lane)
-      count += Int((mask >> lane) & 1 == 0)
-    }
+  for mask, edit list in lists { list = list_lanes(u32(mask)) }
+
+  LaneTable { lists }
+}
+
+fn list_lanes(mask: u32) -> [Lane; 8] {
+  claim lists_lanes(result, mask, 8)
+
+  var list: [Lane; 8] = [0; 8], count = 0
+  for lane in 0..8 {
+    invariant count == inked_before(mask, lane) and lists_lanes(list, mask, lane)
+
+    proof counts_lane(mask, lane)
+    list[count] = u8(lane)
+    count += Int((mask >> lane) & 1 == 0)
   }
 
-  lists
+  list
 }
 
 // Writes the span of each glyph that isn't blank, and returns the line's bounds and the number of
@@ -41,18 +53,23 @@ pub inline fn measure(glyphs: [InkBox], edit spans: [Span]) -> (InkBox, Size)? {
   require spans.size >= glyphs.size + slack
   claim (result is not none) == ink.has_ink(glyphs)
   claim if result is some((bounds, _)) { bounds.is_bounds_of(glyphs) }
+  claim if result is some((_, count)) {
+    count <= glyphs.size and spans[..count] == spans_of(glyphs)
+  }
 
   if glyphs.is_empty() { return none }
   var extremes = Edges {}, count: Size = 0, at: Size = 0
   while at + 8 < glyphs.size {
     invariant count <= at < glyphs.size
     invariant extremes.has_seen(glyphs, at)
+    invariant spans[..count] == spans_of(glyphs[..at])
 
     prefetch_after(glyphs, at)
     group = gather(glyphs, k => at + k)
     spec before = extremes
     count += extremes.widen(group, 8, edit spans[count..count + 8])
     proof sees_group(before, group, extremes, glyphs, at)
+    proof adds_spans(group, glyphs, at, 8)
     at += 8
   }
 
@@ -62,8 +79,16 @@ pub inline fn measure(glyphs: [InkBox], edit spans: [Span]) -> (InkBox, Size)? {
   spec before = extremes
   count += extremes.widen(group, glyphs.size - at, edit spans[count..count + 8])
   proof sees_group(before, group, extremes, glyphs, at)
+  proof adds_spans(group, glyphs, at, glyphs.size - at)
   proof finds_bounds(extremes, glyphs)
   (try extremes.bounds(), count)
+}
+
+// The spans of the glyphs that aren't blank, in order.
+pub spec fn spans_of(glyphs: [InkBox]) -> [Span] {
+  last = glyphs.last() else return []
+  earlier = spans_of(glyphs[..glyphs.size - 1])
+  if last.has_ink() { earlier + [span_of(last.bottom, last.top)] } else { earlier }
 }
 
 // A caller's glyphs are seldom in the cache. Going past the end of this line is harmless, and tends
@@ -100,6 +125,7 @@ inline fn Edges.widen(edit self, group: Edges, size: Int, edit spans: [Span]) ->
   require spans.size == 8, 1 <= size <= 8
   claim 0 <= result <= size
   claim every k in 0..8 { @is_widened(old self, group, k) }
+  claim spans[..result] == group.spans(size)
 
   var all: [Span; 8] = [0; 8], blanks: Lanes = [0; 8]
   for k in 0..8 {
@@ -122,8 +148,11 @@ inline fn Edges.widen(edit self, group: Edges, size: Int, edit spans: [Span]) ->
     mask |= if blanks[k] < 0 { u32(1) << k } else { 0 }
   }
 
-  for k in 0..8 { packed[k] = all[Int(inked_lanes[Int(mask & 255)][k])] }
+  for k in 0..8 { packed[k] = all[Int(inked_lanes.lists[Int(mask & 255)][k])] }
   for k in 0..8 { spans[k] = packed[k] }
+  prove mask < 256 and every k in 0..8 { has_bit32(mask, k) == not group.has_ink(k) }
+  prove every k in 0..8 { all[k] == span_of(group.bottom[k], group.top[k]) }
+  proof packs_spans(group, mask, all, inked_lanes.lists[mask], packed, size)
   (~mask & ((u32(1) << size) - 1)).count_ones()
 }
 

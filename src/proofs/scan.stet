@@ -105,3 +105,63 @@ proof fn finds_bounds(extremes: Edges, glyphs: [InkBox]) {
   claim (extremes.all_lanes() is not none) == ink.has_ink(glyphs)
   claim if extremes.all_lanes() is some(bounds) { bounds.is_bounds_of(glyphs) }
 }
+
+// The spans of the first lanes that aren't blank, in order.
+spec fn Edges.spans(self, size: Int) -> [Span] {
+  require 0 <= size <= 8
+
+  if size == 0 { return [] }
+  k = size - 1
+  if @has_ink(k) { @spans(k) + [span_of(@bottom[k], @top[k])] } else { @spans(k) }
+}
+
+proof fn adds_spans(group: Edges, glyphs: [InkBox], at: Int, size: Int) {
+  require group.is_group(glyphs, at), 0 <= size <= 8, at + size <= glyphs.size
+  claim spans_of(glyphs[..at + size]) == spans_of(glyphs[..at]) + group.spans(size)
+
+  if size > 0 { adds_spans(group, glyphs, at, size - 1) }
+}
+
+spec fn inked_before(mask: u32, k: Int) -> Int {
+  require 0 <= k <= 8
+
+  (~mask & ((u32(1) << k) - 1)).count_ones()
+}
+
+proof fn counts_lane(mask: u32, k: Int) {
+  require 0 <= k < 8
+  claim inked_before(mask, k + 1) == inked_before(mask, k) + Int(not has_bit32(mask, k))
+      and inked_before(mask, k) <= k by {
+    cases k
+  }
+}
+
+// Each inked lane before `end` is listed after those that come before it.
+spec fn lists_lanes(list: [Lane; 8], mask: u32, end: Int) -> Bool {
+  require end <= 8
+
+  every k in 0..end {
+    has_bit32(mask, k)
+      or (inked_before(mask, k) < inked_before(mask, end) and list.get(inked_before(mask, k)) == k)
+  }
+}
+
+proof fn packs_spans(
+  group: Edges,
+  mask: u32,
+  all: [Span; 8],
+  list: [Lane; 8],
+  packed: [Span; 8],
+  size: Int,
+) {
+  require 0 <= size <= 8, lists_lanes(list, mask, 8)
+  require every k in 0..8 { has_bit32(mask, k) == not group.has_ink(k) }
+  require every k in 0..8 { all[k] == span_of(group.bottom[k], group.top[k]) }
+  require every k in 0..8 { packed[k] == all[list[k]] }
+  claim inked_before(mask, size) <= size and packed[..inked_before(mask, size)] == group.spans(size)
+
+  if size > 0 {
+    packs_spans(group, mask, all, list, packed, size - 1)
+    counts_lane(mask, size - 1)
+  }
+}
