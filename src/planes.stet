@@ -15,6 +15,10 @@ pub fn fits_span(box: InkBox) -> Bool { box.top <= 0xffff and box.bottom >= -0xf
 
 // The result means nothing unless the box `fits_span`, which a scan checks once for its whole line.
 pub inline fn span_of(bottom: i32, top: i32) -> Span {
+  claim if top <= 0xffff and bottom >= -0xffff {
+    result & 0xffff == max(top, 0) and result >> 16 == max(-bottom, 0)
+  }
+
   u32(max(top, 0)) -% (u32.wrap(min(bottom, 0)) <<% 16)
 }
 

@@ -1,5 +1,4 @@
 import random
-import ./planes { Room }
 
 fn counts(lines: [List<InkBox>], rooms: [Room]) -> List<Int> {
   var spans = Spans.new(), store = Store.new()
