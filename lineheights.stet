@@ -235,6 +235,11 @@ pub fn Catalog.ink_bounds(self, slot: Slot) -> Map<UnitsPerEm, InkBox> fails Unk
 // For each candidate, counts the slot's lines and glyphs that it would clip at the top or bottom.
 pub fn Catalog.count_overflows(self, slot: Slot, candidates: [Setting]) -> List<Overflows>
     fails UnknownSlot {
+  claim succeeds == @has(slot)
+  claim every member in @translations {
+    if member.slot == slot { succeeds and member.has_overflows(candidates, result) }
+  }
+
   @translations[@index_of(slot)].count_overflows(@store, candidates)
 }
 

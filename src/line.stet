@@ -71,6 +71,16 @@ pub spec fn Line.fits_across(self, room: Int, size: Int) -> Bool {
   }
 }
 
+// How many of the line's glyphs cross the top or the bottom of a setting's line box.
+pub spec fn Line.overflowing_glyphs(self, setting: Setting) -> Int {
+  @glyphs.count(glyph => {
+    glyph.has_ink()
+      and (glyph.top * setting.font_size > setting.baseline * @units_per_em
+        or -glyph.bottom * setting.font_size
+          > (setting.line_height - setting.baseline) * @units_per_em)
+  })
+}
+
 // A line's reach says all that its glyphs do about whether it fits.
 pub proof fn reach_is_exact(line: Line, room: Int, size: Int) {
   require room >= 0, size >= 0

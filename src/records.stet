@@ -76,16 +76,43 @@ inline fn unpack(word: u64) -> Record {
 
 // Returns the spans of a font's lines, apart from the large ones, with some padding among them.
 pub simd fn Records.spans(self, font: Size) -> List<Span> {
+  claim every room: Room {
+    planes.count_out(result, room) == count_packed(@all, font, room)
+  }
+
   if font >= packed_fonts { return [] }
 
   var spans = List<Span>.filled(@words.size, 0)
-  wanted = u32(font) << 13
   for index, word in @words {
-    low = u32.wrap(word)
-    spans[index] = if low & 0xe000 == wanted { low & 0x1fff_1fff } else { 0 }
+    invariant spans.size == @words.size
+      and every i in 0..index { spans[i] == span_in(@words[i], font) }
+
+    spans[index] = span_in(word, font)
+  }
+
+  prove every room: Room {
+    planes.count_out(spans, room) == count_packed(@all, font, room)
+  } by {
+    spans_count_as_records(spans, @all, font, room)
   }
 
   spans
+}
+
+inline fn span_in(word: u64, font: Size) -> Span {
+  require font < packed_fonts
+
+  low = u32.wrap(word)
+  if low & 0xe000 == u32(font) << 13 { low & 0x1fff_1fff } else { 0 }
+}
+
+// How many of a font's lines stick out of a room, apart from the large ones.
+pub spec fn count_packed(records: [Record], font: Int, room: Room) -> Int {
+  records.count(record => {
+    is_small(record)
+      and record.font == font
+      and (record.above > room.above or record.below > room.below)
+  })
 }
 
 // Returns the lines that are too wide, or that stick out of the room for their font, in order.

@@ -27,7 +27,11 @@ pub spec fn count_boxes(boxes: [InkBox], room: Room) -> Int {
 // The buffer grows by small steps, since every slot has one and it seldom passes a block by much.
 const buffer_step = 160
 
-pub fn Spans.new() -> Spans { Spans {} }
+pub fn Spans.new() -> Spans {
+  claim result.boxes.is_empty()
+
+  Spans {}
+}
 
 // Whether this is the store that has the blocks.
 pub spec fn Spans.is_in(self, store: Store) -> Bool { store.holds_all(@blocks) }

@@ -66,6 +66,7 @@ pub type Translation {
     @fonts.get(line.units_per_em) is some(font) and font.holds(line)
   }
   claim every units_per_em, font in @fonts { font.is_tight(units_per_em, @lines) }
+  claim every units_per_em, font in @fonts { font.glyphs.boxes == glyphs_in(@lines, units_per_em) }
   claim @records.all.size == @lines.size
   claim every i, record in @records.all {
     record.font < @fonts.size
@@ -92,6 +93,7 @@ pub inline fn Translation.add_line(
   claim @has_added(old self, key, units_per_em, glyphs)
   claim store.extends(old store) and if (old self).is_in(old store) { @is_in(store) }
 
+  proof has_no_glyphs(@lines, units_per_em)
   if @last_font >= @fonts.size or @fonts.key_at(@last_font) != units_per_em {
     @last_font = find_font(edit @fonts, units_per_em, glyphs) else return
   }
@@ -217,37 +219,92 @@ pub fn Translation.ink_bounds(self) -> Map<UnitsPerEm, InkBox> {
   Map.of_pairs(@fonts.map((units_per_em, font) => (units_per_em, font.bounds)))
 }
 
+// Whether these are the counts that a plain scan of every glyph finds for each candidate.
+pub spec fn Translation.has_overflows(self, candidates: [Setting], found: [Overflows]) -> Bool {
+  found.size == candidates.size and every i, candidate in candidates {
+    found[i].lines == @lines.count(line => line.overflowing_glyphs(candidate) > 0)
+      and found[i].glyphs == @lines.sum(line => line.overflowing_glyphs(candidate))
+  }
+}
+
 pub fn Translation.count_overflows(self, store: Store, candidates: [Setting]) -> List<Overflows> {
   proved require @is_in(store)
+  claim @has_overflows(candidates, result)
 
   var totals = List.filled(candidates.size, Overflows { lines: 0, glyphs: 0 })
+  prove every candidate in candidates { @is_total(Overflows { lines: 0, glyphs: 0 }, 0, candidate) }
   for font in 0..@fonts.size {
-    glyphs = @fonts.value_at(font).glyphs
-    gauge = Gauge(candidates.map(candidate => room_of(candidate, @fonts.key_at(font))))
+    invariant totals.size == candidates.size
+    invariant every i, candidate in candidates { @is_total(totals[i], font, candidate) }
 
-    // The first job counts the lines, and each of the others a part of the glyphs.
-    jobs = parallel.filled_by(1 + glyphs.part_count(), job => {
-      if job > 0 {
-        return (List<Int>(), glyphs.count_part(store, gauge, job - 1))
-      }
+    units_per_em = @fonts.key_at(font)
+    counts =
+      @count_font(store, font, Gauge(candidates.map(candidate => room_of(candidate, units_per_em))))
+    prove every i, candidate in candidates {
+      @packed_lines_out(@lines.size, font + 1, candidate) == totals[i].lines + counts[i].lines
+        and @glyphs_out(@lines.size, font + 1, candidate) == totals[i].glyphs + counts[i].glyphs
+    } by {
+      adds_font(self, @lines.size, font, candidate)
+    }
 
-      (gauge.count_spans(@records.spans(font)), glyphs.count_rest(store, gauge))
+    totals = List.filled_by(totals.size, i => Overflows {
+      lines: totals[i].lines + counts[i].lines,
+      glyphs: totals[i].glyphs + counts[i].glyphs,
     })
-
-    for (line_counts, glyph_counts) in jobs {
-      for index, count in line_counts { totals[index].lines += count }
-      for index, count in glyph_counts { totals[index].glyphs += count }
-    }
   }
 
-  for record in @records.large {
-    units_per_em = @fonts.key_at(record.font)
-    for index, candidate in candidates {
-      totals[index].lines += Int(record.overflows(candidate, units_per_em))
-    }
+  prove every i, candidate in candidates {
+    totals[i].lines + @large_lines_out(@records.large, candidate)
+        == @lines.count(line => line.overflowing_glyphs(candidate) > 0)
+      and totals[i].glyphs == @lines.sum(line => line.overflowing_glyphs(candidate))
+  } by {
+    counts_every_line(self, @lines.size, candidate)
   }
 
-  totals
+  List.filled_by(totals.size, i => Overflows {
+    ..totals[i],
+    lines: totals[i].lines + @count_large(candidates[i]),
+  })
+}
+
+// Counts one font's glyphs, and those of its lines that are packed.
+fn Translation.count_font(self, store: Store, font: Size, gauge: Gauge) -> List<Overflows> {
+  require font < @fonts.size
+  proved require @is_in(store)
+  claim result.size == gauge.rooms.size
+  claim every i, room in gauge.rooms {
+    result[i].lines == records.count_packed(@records.all, font, room)
+      and result[i].glyphs == spans.count_boxes(@fonts.value_at(font).glyphs.boxes, room)
+  }
+
+  // The first job counts the lines, and each of the others a part of the glyphs.
+  glyphs = @fonts.value_at(font).glyphs
+  jobs = parallel.filled_by(1 + glyphs.part_count(), job => {
+    if job > 0 {
+      return (List<Int>(), glyphs.count_part(store, gauge, job - 1))
+    }
+
+    (gauge.count_spans(@records.spans(font)), glyphs.count_rest(store, gauge))
+  })
+
+  (lines, rest) = jobs[0]
+  List.filled_by(gauge.rooms.size, i => {
+    var in_parts = 0
+    for part in 0..glyphs.part_count() {
+      invariant in_parts == glyphs.count_before(part, gauge.rooms[i])
+
+      in_parts += jobs[part + 1].1[i]
+    }
+
+    Overflows { lines: lines[i], glyphs: in_parts + rest[i] }
+  })
+}
+
+fn Translation.count_large(self, candidate: Setting) -> Size {
+  claim result == @large_lines_out(@records.large, candidate)
+
+  proof filter_is(@records.all, record => not records.is_small(record))
+  @records.large.count(record => record.overflows(candidate, @fonts.key_at(record.font)))
 }
 
 pub spec fn Translation.has_keys_below(self, count: Int) -> Bool {

@@ -53,3 +53,25 @@ proof fn skips(records: Records, rooms: [Room], from: Int, to: Int) {
 
   if from < to { skips(records, rooms, from, to - 1) }
 }
+
+proof fn word_has_span(record: Record, font: Size) {
+  require font < packed_fonts
+
+  spec span = span_in(word_of(record), font)
+  claim if is_small(record) and record.font == font {
+    span & 0xffff == record.above and span >> 16 == record.below
+  } else {
+    span == 0
+  }
+}
+
+proof fn spans_count_as_records(spans: [Span], records: [Record], font: Size, room: Room) {
+  require font < packed_fonts, spans.size == records.size
+  require every i, record in records { spans[i] == span_in(word_of(record), font) }
+  claim planes.count_out(spans, room) == count_packed(records, font, room)
+
+  if records.last() is some(last) {
+    spans_count_as_records(spans[..spans.size - 1], records[..records.size - 1], font, room)
+    word_has_span(last, font)
+  }
+}
