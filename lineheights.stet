@@ -3,6 +3,8 @@
 
 pub module
 
+must only panic explicitly
+
 part src/proofs/catalog
 
 import graph { UnionFind }
@@ -276,6 +278,7 @@ pub fn Catalog.share_row(edit self, slots: [Slot]) fails UnknownSlot {
       }
     }
 
+    if max(members[0], member) >= 1 << 32 { panic("a catalog has fewer than 2^32 slots") }
     _ = @rows.union(members[0], member)
   }
 }

@@ -119,7 +119,7 @@ fn verdicts(members: [read Translation]) -> List<Verdict> {
   settings.map(setting => Verdict.fits(setting))
 }
 
-fn least_limits(cell: Cell, baseline: Int) -> Limits {
+fn least_limits(cell: Cell, baseline: Size) -> Limits {
   size = cell.component.min_font_size
   Limits {
     line_height: baseline + cell.reach.below.pixels(size),

@@ -16,6 +16,7 @@ pub type Names {
     @starts[number] <= @starts[number + 1] <= @joined.size
       and @joined.bytes[@starts[number]..@starts[number + 1]] == name.bytes
   }
+  claim every start in @starts { @joined.is_boundary(start) }
   claim every _, number in @by_hash { number < @all.size }
   claim every name, number in @collided { number < @all.size and @all[number] == name }
   claim every number, name in @all {

@@ -76,7 +76,13 @@ pub fn Store.add(edit self, spans: [Span]) -> Block {
   page = @pages.size - 1
   start = @pages[page].size
   (above_bits, below_bits) = append_planes(spans, edit @pages[page])
-  Block { page: u32(page), start: u16(start), above_bits, below_bits, spans: proof_only(spans) }
+  Block {
+    page: u32.of(page) else panic("a catalog has fewer than 2^32 pages of glyphs"),
+    start: u16(start),
+    above_bits,
+    below_bits,
+    spans: proof_only(spans),
+  }
 }
 
 pub spec fn Store.holds_all(self, blocks: [Block]) -> Bool {

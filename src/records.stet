@@ -57,6 +57,9 @@ pub spec fn large_among(records: [Record]) -> [Record] {
 }
 
 inline fn pack(record: Record) -> u64 {
+  require record.above < 1 << 13, record.font < packed_fonts, record.below < 1 << 13
+  require record.excess_width < 1 << 11, record.key < 1 << 24
+
   u64(record.above)
     | (u64(record.font) << 13)
     | (u64(record.below) << 16)

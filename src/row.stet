@@ -6,7 +6,7 @@ import ./units { Pixels, max_pixels }
 // What a row's settings give up, most important first. A lower cost is better.
 data Cost {
   shrinkage: List<Int>,  // Each cell's loss of font size, worst first, so that losses are spread.
-  total_height: Int,
+  total_height: i128,
   baseline_shift: Int,
 }
 
@@ -89,12 +89,14 @@ fn settings_on(cells: [Cell], baseline: Pixels) -> List<Setting>? {
 }
 
 fn cost(cells: [Cell], settings: [Setting], designed: Pixels) -> Cost {
+  require not cells.is_empty(), settings.size == cells.size
+
   shrinkage =
     List.filled_by(cells.size, i => { cells[i].component.design.font_size - settings[i].font_size })
 
   Cost {
     shrinkage: shrinkage.sorted_by(pixels => -pixels),
-    total_height: settings.sum(setting => setting.line_height),
+    total_height: settings.sum(setting => i128(setting.line_height)),
     baseline_shift: (settings[0].baseline - designed).abs(),
   }
 }

@@ -70,7 +70,7 @@ pub type Translation {
   claim @records.all.size == @lines.size
   claim every i, record in @records.all {
     record.font < @fonts.size
-      and @fonts.key_at(record.font) == @lines[i].units_per_em
+      and @fonts.entry_list()[record.font].key == @lines[i].units_per_em
       and record == @lines[i].record(record.font, @component.design.font_size, @component.max_width)
   }
 
@@ -249,7 +249,8 @@ pub fn Translation.count_overflows(self, store: Store, candidates: [Setting]) ->
 
     totals = List.filled_by(totals.size, i => Overflows {
       lines: totals[i].lines + counts[i].lines,
-      glyphs: totals[i].glyphs + counts[i].glyphs,
+      glyphs: totals[i].glyphs.checked_add(counts[i].glyphs)
+        else panic("a slot has fewer than 2^63 glyphs"),
     })
   }
 
@@ -326,7 +327,7 @@ pub fn Translation.clipped_lines(self, baseline: Pixels) -> List<Record> {
     @clips(key, baseline) == any record in result { record.key == key }
   }
 
-  claim every record in result { record.font < @fonts.size }
+  claim every record in result { @has_font(record.font) }
 
   design = Setting { ..@component.design, baseline }
   rooms = @fonts.map((units_per_em, _) => room_of(design, units_per_em))
@@ -344,8 +345,12 @@ pub fn Translation.clipped_lines(self, baseline: Pixels) -> List<Record> {
   @records.clipped(rooms)
 }
 
+pub spec fn Translation.has_font(self, font: Size) -> Bool { font < @fonts.size }
+
 // Returns how much more room a line needs than the design gives it on a baseline.
 pub inline fn Translation.excess(self, record: Record, baseline: Pixels) -> Excess {
+  proved require @has_font(record.font), baseline <= @component.design.line_height
+
   record.excess(Setting { ..@component.design, baseline }, @fonts.key_at(record.font))
 }
 
