@@ -84,6 +84,24 @@ pub type Catalog {
   claim every member in @translations {
     member.has_keys_below(@keys.all.size) and member.is_in(@store)
   }
+  claim every pub method { @remembers(old self) }
+
+// No call loses a line, renames a key, changes a component or splits a row.
+spec fn Catalog.remembers(self, before: Catalog) -> Bool {
+  before.keys.all.is_prefix_of(@keys.all)
+    and @translations.size == before.translations.size
+    and (every index, was in before.translations {
+      member = @translations[index]
+      member.slot == was.slot
+        and member.component == was.component
+        and was.lines.is_prefix_of(member.lines)
+    })
+    and every a: Size {
+      every b: Size {
+        if before.are_on_one_row(a, b) { @are_on_one_row(a, b) }
+      }
+    }
+}
 
 spec fn Catalog.has(self, slot: Slot) -> Bool {
   any member in @translations { member.slot == slot }

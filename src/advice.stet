@@ -43,7 +43,8 @@ pub spec fn can_fit(members: [read Translation]) -> Bool {
 
 // Whether these limits hold a member's smallest text on its row, and no lower ones would.
 pub spec fn Limits.are_least(self, member: Translation, members: [read Translation]) -> Bool {
-  member.fits_across(@width)
+  @width >= 0
+    and member.fits_across(@width)
     and (every width in 0..@width { not member.fits_across(width) })
     and (any baseline in 0..=@line_height {
       is_deep_enough(members, baseline) and member.fits_below(@line_height - baseline)
