@@ -167,8 +167,6 @@ pub fn Catalog.new(languages: [Str], components: [Component]) -> Catalog fails D
   var catalog = Catalog {}
   for done, component in components {
     invariant catalog.translations.size == done * languages.size
-    invariant every member in catalog.translations { member.is_in(catalog.store) }
-    invariant is_started(catalog.translations, languages, components)
     invariant catalog.languages.all == if done == 0 { languages[..0] } else { languages }
     invariant languages.is_empty()
       or catalog.components.all == components[..done].map(part => part.name)
@@ -182,7 +180,6 @@ pub fn Catalog.new(languages: [Str], components: [Component]) -> Catalog fails D
       invariant every member in catalog.translations { member.is_in(catalog.store) }
       invariant at == 0 or first == done * languages.size
 
-      proof names.are_distinct(catalog.languages)
       added = Translation(language, component)
       index = first + catalog.languages.add(language)
       if index < catalog.translations.size { fail DuplicateSlot { slot: added.slot } }
@@ -190,7 +187,6 @@ pub fn Catalog.new(languages: [Str], components: [Component]) -> Catalog fails D
     }
   }
 
-  proof names.are_distinct(catalog.languages)
   proof names.are_distinct(catalog.components)
   prove every row in 0..components.size {
     every column in 0..languages.size { catalog.has(Slot(languages[column], components[row].name)) }
@@ -282,7 +278,6 @@ pub fn Catalog.share_row(edit self, slots: [Slot]) fails UnknownSlot {
   }
 
   members = slots.map(slot => @index_of(slot))
-  prove every i, slot in slots { @is_only_at(slot, members[i]) }
   prove every a: Size {
     @is_on_row_with_any(a, slots) == is_joined(@rows, a, members, members.size)
   }

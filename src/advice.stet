@@ -85,8 +85,6 @@ pub fn for_row(members: [read Translation], keys: Names) -> List<Advice> {
   claim suits_row(result, members, keys.all)
 
   baseline = row.design_baseline(members.map(member => member.cell()))
-  prove every member in members { baseline <= member.component.design.baseline }
-  prove any member in members { baseline == member.component.design.baseline }
 
   named = Frozen.of(culprits.of_row(members, baseline, keys))
   verdicts(members).map(verdict => Advice { verdict, culprits: named })
@@ -154,5 +152,4 @@ proof fn limits_are_least(members: [read Translation], cells: [Cell], index: Int
   }
 
   prove is_deep_enough(members, least)
-  prove every baseline in 0..least { not is_deep_enough(members, baseline) }
 }

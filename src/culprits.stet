@@ -58,7 +58,6 @@ pub fn of_row(members: [read Translation], baseline: Pixels, keys: Names) -> Lis
   }
 
   suspects.sort_by_int(suspect => -suspect.excess.total())
-  prove every i in 1..suspects.size { suspects[i - 1].excess.total() >= suspects[i].excess.total() }
   prove are_suspects(suspects, members, baseline)
   prove every suspect in suspects {
     suspect.member < members.size
@@ -111,15 +110,10 @@ fn add_suspects(edit suspects: List<Suspect>, number: Size, member: Translation,
   var last_key = -1, is_in_order = true
   clipped = member.clipped_lines(baseline)
   for done, record in clipped {
-    invariant (old suspects).is_prefix_of(suspects)
     invariant if done == 0 {
       last_key == -1
     } else {
       suspects.size > first and suspects[suspects.size - 1].key == last_key
-    }
-
-    invariant every i in first..suspects.size {
-      suspects[i].member == number and member.clips(suspects[i].key, baseline)
     }
 
     invariant every i in 0..done {

@@ -66,7 +66,6 @@ pub simd fn bounds(glyphs: [InkBox]) -> InkBox? {
   // This covers an odd box at the end. Seeing a box twice does no harm.
   last = try glyphs.last()
   widen(edit extremes, last, last)
-  prove every side in 0..4 { is_farthest(extremes, side, glyphs, glyphs.size) }
 
   // With no ink, the edges are still inside out.
   InkBox.from_edges(

@@ -174,10 +174,6 @@ inline fn match_by_16(a: [u8], b: [u8]) -> Bool {
 
       differences[k] |= a[at + k] ^ b[at + k]
     }
-
-    prove every i in at..at + 16 {
-      (differences[i - at] == 0) == (before[i - at] == 0 and a[i] == b[i])
-    }
   }
 
   masks.bitmask_x16(k => differences[k] == 0) == 0xffff

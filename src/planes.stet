@@ -98,7 +98,6 @@ pub fn Store.add_to(edit self, edit blocks: List<Block>, spans: [Span]) {
   }
 
   block = @add(spans)
-  proof still_holds_all(old self, self, blocks)
   blocks.push(block)
 }
 
@@ -108,7 +107,6 @@ inline fn Store.planes(self, block: Block) -> [Plane] {
   claim is_side(result[..block.above_bits], 0, block.spans)
     and is_side(result[block.above_bits..], 16, block.spans)
 
-  proof unfold @holds(block)
   start: Int = block.start
   @pages[block.page][start..start + block.above_bits + block.below_bits]
 }
@@ -123,7 +121,6 @@ simd fn append_planes(spans: [Span], edit page: List<Plane>) -> (BitCount, BitCo
   var planes: [Plane; 32] = [[0; 16]; 32], used: Plane = [0; 16]
   for group in 0..4 {
     invariant every row in 0..group * 8 { is_half_done(planes[row], row, spans) }
-    invariant has_bits_of(used, spans, group * 8)
 
     var rows: [Plane; 8] = [[0; 16]; 8]
     for row in 0..8 {
@@ -137,7 +134,6 @@ simd fn append_planes(spans: [Span], edit page: List<Plane>) -> (BitCount, BitCo
     }
 
     transpose_bits(edit rows)
-    prove every row in 0..8 { is_half_done(rows[row], group * 8 + row, spans) }
     for row in 0..8 { planes[group * 8 + row] = rows[row] }
   }
 
@@ -152,18 +148,13 @@ simd fn append_planes(spans: [Span], edit page: List<Plane>) -> (BitCount, BitCo
 
     var rows = [planes[group], planes[group + 8], planes[group + 16], planes[group + 24]]
     spec before = rows
-    prove every row in 0..4 { is_half_done(rows[row], group + 8 * row, spans) }
     transpose_bytes(edit rows)
     proof finishes_planes(before, rows, group, spans)
     for row in 0..4 { planes[group + 8 * row] = rows[row] }
   }
 
   var bits: Span = 0
-  for k in 0..16 {
-    invariant every done in 0..k { used[done] & bits == used[done] }
-
-    bits |= used[k]
-  }
+  for k in 0..16 { bits |= used[k] }
 
   (above_bits, below_bits) = ((bits & 0xffff).bit_width(), (bits >> 16).bit_width())
   proof needs_no_more_bits(used, bits, spans)
@@ -184,17 +175,14 @@ inline fn load_row(spans: [Span], row: Int, edit lanes: Plane, edit used: Plane)
 
 // In each byte of each lane, transposes the eight rows by eight bits.
 inline fn transpose_bits(edit rows: [Plane; 8]) {
-  claim every row in 0..8 {
-    every k in 0..16 {
-      every bit in 0..32 {
-        has_bit32(rows[row][k], bit) == has_bit32((old rows)[bit % 8][k], bit - bit % 8 + row)
-      }
-    }
-  }
+  claim are_bits_transposed(old rows, rows)
 
   swap_bits(edit rows, 1, 1, 0x5555_5555)
+  spec once = rows
   swap_bits(edit rows, 2, 2, 0x3333_3333)
+  spec twice = rows
   swap_bits(edit rows, 4, 4, 0x0f0f_0f0f)
+  proof transposes_bits(old rows, once, twice, rows)
 }
 
 // In each lane, transposes the four rows by four bytes.
@@ -202,7 +190,9 @@ inline fn transpose_bytes(edit rows: [Plane; 4]) {
   claim are_bytes_transposed(old rows, rows)
 
   swap_bits(edit rows, 1, 8, 0x00ff_00ff)
+  spec once = rows
   swap_bits(edit rows, 2, 16, 0x0000_ffff)
+  proof transposes_bytes(old rows, once, rows)
 }
 
 // For each pair of rows that are `apart`, trades the second's bits under the mask for the first's
@@ -289,8 +279,7 @@ fn Pass.new(rooms: [Room]) -> Pass {
   claim result.asked == rooms
 
   var above = List<u16>(), below = List<u16>(), pairs = List<(LimitIndex, LimitIndex)>()
-  for done, room in rooms {
-    invariant pairs.size == done and above.size <= done and below.size <= done
+  for room in rooms {
     invariant every i, pair in pairs {
       above.get(pair.0) == limit_of(rooms[i].above)
         and below.get(pair.1) == limit_of(rooms[i].below)
@@ -390,9 +379,6 @@ pub fn Gauge.count_spans(self, spans: [Span]) -> List<Int> {
 
   var scratch = Store.new(), blocks = List<Block>(), start: Size = 0
   while start < spans.size {
-    invariant start <= spans.size and scratch.holds_all(blocks)
-    invariant every room: Room { count_in(blocks, room) == count_out(spans[..start], room) }
-
     group = spans[start..min(start + block_size, spans.size)]
     var padded: [Span; block_size] = [0; block_size]
     padded[..group.size].copy_from(group)
@@ -417,27 +403,15 @@ pub fn Gauge.count_blocks(self, store: Store, blocks: [Block]) -> List<Int> {
 
   var counts = List.filled(@rooms.size, 0), start: Size = 0
   while start < blocks.size {
+    // Every pass has been over the earlier batches.
     invariant start <= blocks.size and counts.size == @rooms.size
     invariant every i, room in @rooms { counts[i] == count_in(blocks[..start], room) }
 
     batch = blocks[start..min(start + batch_size, blocks.size)]
-    prove every room: Room {
-      count_in(blocks[..start + batch.size], room)
-        == count_in(blocks[..start], room) + count_in(batch, room)
-    }
 
     for index, pass in @passes {
-      invariant counts.size == @rooms.size
-      invariant every i, room in @rooms {
-        counts[i] == count_in(
-          blocks[..if i < index * max_rooms { start + batch.size } else { start }],
-          room,
-        )
-      }
-
       found = pass.count(store, batch)
       for i in 0..pass.rooms.size {
-        invariant counts.size == @rooms.size
         invariant every j, room in @rooms {
           counts[j] == count_in(
             blocks[..if j < index * max_rooms + i { start + batch.size } else { start }],
@@ -445,7 +419,6 @@ pub fn Gauge.count_blocks(self, store: Store, blocks: [Block]) -> List<Int> {
           )
         }
 
-        prove found[i] == count_in(batch, @rooms[index * max_rooms + i])
         counts[index * max_rooms + i] += found[i]
       }
     }
@@ -470,6 +443,7 @@ simd fn Pass.count(self, store: Store, blocks: [Block]) -> [u32; max_rooms] {
   }
 
   for index, block in blocks {
+    // Each room's count so far is spread over its lanes, none of which can wrap.
     invariant every i, room in @asked { is_total(totals[i], blocks, index, room) }
 
     planes = store.planes(block)
@@ -511,12 +485,7 @@ simd fn Pass.count(self, store: Store, blocks: [Block]) -> [u32; max_rooms] {
   }
 
   var counts = [u32(0); max_rooms]
-  for i in 0..@rooms.size {
-    invariant every j in 0..i { counts[j] == count_in(blocks, @asked[j]) }
-
-    prove is_total(totals[i], blocks, blocks.size, @asked[i])
-    counts[i] = add_lanes(totals[i])
-  }
+  for i in 0..@rooms.size { counts[i] = add_lanes(totals[i]) }
 
   counts
 }
@@ -534,11 +503,7 @@ inline fn add_lanes(lanes: Plane) -> u32 {
   claim result == lane_sum(lanes)
 
   var total: u32 = 0
-  for k in 0..16 {
-    invariant total == range_list(0, k).sum(lane => lanes[lane]) and total <= k * 32 * batch_size
-
-    total +%= lanes[k]
-  }
+  for k in 0..16 { total +%= lanes[k] }
 
   total
 }
@@ -558,8 +523,6 @@ inline fn compare(planes: [Plane], quartets: [Quartet], edit results: [Plane; ma
 
     var greater: [Plane; 4] = [[0; 16]; 4]
     for bit, plane in planes {
-      invariant every n in 0..4 { is_greater(greater[n], planes, bit, quartet, n) }
-
       for n in 0..4 {
         invariant every m in 0..4 { is_greater(greater[m], planes, bit + Int(m < n), quartet, m) }
 

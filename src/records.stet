@@ -86,12 +86,7 @@ pub simd fn Records.spans(self, font: Size) -> List<Span> {
   if font >= packed_fonts { return [] }
 
   var spans = List<Span>.filled(@words.size, 0)
-  for index, word in @words {
-    invariant spans.size == @words.size
-      and every i in 0..index { spans[i] == span_in(@words[i], font) }
-
-    spans[index] = span_in(word, font)
-  }
+  for index, word in @words { spans[index] = span_in(word, font) }
 
   prove every room: Room {
     planes.count_out(spans, room) == count_packed(@all, font, room)
@@ -125,17 +120,10 @@ pub fn Records.clipped(self, rooms: [Room]) -> List<Record> {
 
   // The placeholder's font has no room, so every large record gets looked at.
   var limits = [Room { above: 0, below: 0 }; packed_fonts + 1]
-  for font, room in rooms.first_items(packed_fonts) {
-    invariant every k in 0..font { limits[k] == rooms[k] }
-    invariant limits[packed_fonts].above == 0
-
-    limits[font] = room
-  }
+  for font, room in rooms.first_items(packed_fonts) { limits[font] = room }
 
   prove every i, record in @all {
     is_marked(@words[i], limits) == (not is_small(record) or is_clipped(record, rooms[record.font]))
-  } by {
-    unpacks(record)
   }
 
   var found = List<Record>(), next_large: Size = 0, start: Size = 0
@@ -171,7 +159,6 @@ pub fn Records.clipped(self, rooms: [Room]) -> List<Record> {
       if is_clipped(record, rooms[record.font]) { found.push(record) }
     }
 
-    prove every k in seen..group.size { not is_marked(group[k], limits) }
     proof skips(self, rooms, start + seen, start + group.size)
     start += group.size
   }
@@ -196,7 +183,6 @@ inline fn marks_of(words: [u64], limits: [Room; packed_fonts + 1]) -> u64 {
       has_bit(marks, k) == (at + k < words.size and is_marked(words[at + k], limits))
     }
 
-    proof shifts_in(marks, is_marked(word, limits))
     marks = (marks <<% 1) | u64(is_marked(word, limits))
   }
 

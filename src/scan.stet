@@ -61,6 +61,8 @@ pub inline fn measure(glyphs: [InkBox], edit spans: [Span]) -> (InkBox, Size)? {
   var extremes = Edges {}, count: Size = 0, at: Size = 0
   while at + 8 < glyphs.size {
     invariant count <= at < glyphs.size
+
+    // Some lane holds each glyph so far, and its span has been written if it has ink.
     invariant extremes.has_seen(glyphs, at)
     invariant spans[..count] == spans_of(glyphs[..at])
 
@@ -151,7 +153,6 @@ inline fn Edges.widen(edit self, group: Edges, size: Int, edit spans: [Span]) ->
   for k in 0..8 { packed[k] = all[Int(inked_lanes.lists[Int(mask & 255)][k])] }
   for k in 0..8 { spans[k] = packed[k] }
   prove mask < 256 and every k in 0..8 { has_bit32(mask, k) == not group.has_ink(k) }
-  prove every k in 0..8 { all[k] == span_of(group.bottom[k], group.top[k]) }
   proof packs_spans(group, mask, all, inked_lanes.lists[mask], packed, size)
   (~mask & ((u32(1) << size) - 1)).count_ones()
 }

@@ -39,8 +39,6 @@ pub spec fn Spans.is_in(self, store: Store) -> Bool { store.holds_all(@blocks) }
 pub proof fn still_in(before: Store, after: Store, spans: Spans) {
   require after.extends(before)
   claim if spans.is_in(before) { spans.is_in(after) }
-
-  planes.still_holds_all(before, after, spans.blocks)
 }
 
 // Adds a line's boxes, and returns their bounds, or none if they're all blank.
@@ -85,14 +83,6 @@ fn Spans.store_blocks(edit self, edit store: Store) {
   claim store.extends(old store) and if (old self).is_in(old store) { @is_in(store) }
 
   while @pending >= block_size {
-    invariant store.extends(old store)
-      and if (old self).is_in(old store) { store.holds_all(@blocks) }
-    invariant @pending <= @buffer.size
-    invariant every room: Room {
-      count_in(@blocks, room) + count_out(@buffer[..@pending], room)
-        == count_in(old @blocks, room) + count_out(@buffer[..old @pending], room)
-    }
-
     @pending -= block_size
     store.add_to(edit @blocks, @buffer[@pending..@pending + block_size])
   }

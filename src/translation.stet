@@ -232,7 +232,6 @@ pub fn Translation.count_overflows(self, store: Store, candidates: [Setting]) ->
   claim @has_overflows(candidates, result)
 
   var totals = List.filled(candidates.size, Overflows { lines: 0, glyphs: 0 })
-  prove every candidate in candidates { @is_total(Overflows { lines: 0, glyphs: 0 }, 0, candidate) }
   for font in 0..@fonts.size {
     invariant totals.size == candidates.size
     invariant every i, candidate in candidates { @is_total(totals[i], font, candidate) }
@@ -304,7 +303,6 @@ fn Translation.count_font(self, store: Store, font: Size, gauge: Gauge) -> List<
 fn Translation.count_large(self, candidate: Setting) -> Size {
   claim result == @large_lines_out(@records.large, candidate)
 
-  proof filter_is(@records.all, record => not records.is_small(record))
   @records.large.count(record => record.overflows(candidate, @fonts.key_at(record.font)))
 }
 
@@ -338,10 +336,6 @@ pub fn Translation.clipped_lines(self, baseline: Pixels) -> List<Record> {
     clipped_means_outside(@lines[i], record.font, design, @component.max_width)
   }
 
-  proof filter_is(
-    @records.all,
-    record => rooms.get(record.font) is some(room) and records.is_clipped(record, room),
-  )
   @records.clipped(rooms)
 }
 

@@ -86,7 +86,6 @@ proof fn slots_are_distinct(catalog: Catalog) {
     every i in 0..j { catalog.translations[i].slot != later.slot }
   }
 
-  names.are_distinct(catalog.languages)
   names.are_distinct(catalog.components)
 }
 

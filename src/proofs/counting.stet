@@ -64,11 +64,6 @@ proof fn compares_next_bit(greater: u32, word: u32, row: Int, number: u32, limit
     == (low_bits(number, bit + 1) > low_bits(limit, bit + 1)) by bits
 }
 
-proof fn half_has_bit(span: Span, shift: Int, bit: Int) {
-  require shift == 0 or shift == 16, 0 <= bit < 16
-  claim has_bit32(half(span, shift), bit) == has_bit32(span, shift + bit)
-}
-
 proof fn compares_low_bits(
   planes: [Plane],
   bits: Int,
@@ -132,9 +127,6 @@ proof fn marks_greater(
 
   quartet = quartets[index / 4]
   n = index % 4
-  prove quartet.ends[planes.size][n] == all_if(u32(limit) >> planes.size == 0) by {
-    cases planes.size == 16
-  }
 
   prove every k in 0..16 {
     every row in 0..32 {
@@ -142,11 +134,6 @@ proof fn marks_greater(
     }
   } by {
     span = span_at(spans, row, k)
-    prove every bit, plane in planes {
-      has_bit32(plane[k], row) == has_bit32(half(span, shift), bit)
-    } by {
-      half_has_bit(span, shift, bit)
-    }
 
     compares_low_bits(planes, planes.size, quartet, n, k, row, half(span, shift), limit)
     compares_high_bits(
@@ -176,9 +163,7 @@ proof fn counts_low_ones(word: u32, end: Int) {
 proof fn counts_next_one(word: u32, bit: Int) {
   require 0 <= bit < 32
   claim (word & u32((u64(1) << (bit + 1)) - 1)).count_ones()
-      == (word & u32((u64(1) << bit) - 1)).count_ones() + Int(has_bit32(word, bit)) by {
-    cases bit
-  }
+    == (word & u32((u64(1) << bit) - 1)).count_ones() + Int(has_bit32(word, bit))
 }
 
 // 1 if the span in a row and a lane sticks out of the room, and otherwise 0.
@@ -237,10 +222,7 @@ proof fn counts_lane(tall: Plane, deep: Plane, spans: [Span], k: Int, room: Room
   claim word.count_ones() == out_in_lane(spans, k, room) and word.count_ones() <= 32
 
   counts_low_ones(word, 32)
-  prove every row in 0..32 { Int(has_bit32(word, row)) == out_at(spans, row, k, room) } by {
-    prove has_bit32(word, row) == (has_bit32(tall[k], row) or has_bit32(deep[k], row))
-    prove out_at(spans, row, k, room) == Int(sticks_out(span_at(spans, row, k), room))
-  }
+  prove every row in 0..32 { Int(has_bit32(word, row)) == out_at(spans, row, k, room) }
 
   sum_same(range_list(0, 32), row => Int(has_bit32(word, row)), row => out_at(spans, row, k, room))
 }
@@ -286,7 +268,6 @@ proof fn adds_block(
   }
 
   counts_by_lane(spans, room)
-  prove lane_sum(after) == lane_sum(before) + count_out(spans, room)
 }
 
 proof fn padding_is_ignored(spans: [Span], start: Int, size: Int, padded: [Span], room: Room) {
@@ -295,7 +276,4 @@ proof fn padding_is_ignored(spans: [Span], start: Int, size: Int, padded: [Span]
     every i in size..padded.size { padded[i] == 0 }
   claim count_out(spans[..start + size], room)
     == count_out(spans[..start], room) + count_out(padded, room)
-
-  prove count_out(padded[size..], room) == 0
-  prove count_out(padded, room) == count_out(padded[..size], room) + count_out(padded[size..], room)
 }

@@ -50,25 +50,6 @@ spec fn Store.has_room_for(self, block: Block) -> Bool {
     and block.start + block.above_bits + block.below_bits <= @pages[block.page].size
 }
 
-pub proof fn still_holds_all(before: Store, after: Store, blocks: [Block]) {
-  require after.extends(before)
-  claim if before.holds_all(blocks) { after.holds_all(blocks) }
-
-  prove every block in blocks {
-    if before.holds(block) { after.holds(block) }
-  } by {
-    still_holds(before, after, block)
-  }
-}
-
-proof fn still_holds(before: Store, after: Store, block: Block) {
-  require before.holds(block), after.extends(before)
-  claim after.holds(block)
-
-  unfold before.holds(block)
-  unfold after.holds(block)
-}
-
 spec fn is_swapped(
   first: Plane,
   second: Plane,
@@ -85,8 +66,15 @@ spec fn is_swapped(
   }
 }
 
-spec fn is_first(row: Int, apart: Int) -> Bool {
-  if apart == 1 { row % 2 < 1 } else if apart == 2 { row % 4 < 2 } else { row % 8 < 4 }
+// Whether a row or a column is the first of a pair that are a power of two apart.
+spec fn is_first(number: Int, apart: Int) -> Bool {
+  match apart {
+    1 => number % 2 < 1
+    2 => number % 4 < 2
+    4 => number % 8 < 4
+    8 => number % 16 < 8
+    else => number < 16
+  }
 }
 
 // The pairs that start before `done` are swapped, and the others are as they were.
@@ -123,13 +111,128 @@ spec fn is_half_done(plane: Plane, row: Int, spans: [Span]) -> Bool {
   }
 }
 
+spec fn are_bits_transposed(before: [Plane; 8], after: [Plane; 8]) -> Bool {
+  every row in 0..8 {
+    every k in 0..16 {
+      every bit in 0..32 {
+        has_bit32(after[row][k], bit) == has_bit32(before[bit % 8][k], bit - bit % 8 + row)
+      }
+    }
+  }
+}
+
 spec fn are_bytes_transposed(before: [Plane; 4], after: [Plane; 4]) -> Bool {
+  opaque
+
   every row in 0..4 {
     every k in 0..16 {
       every bit in 0..32 {
         has_bit32(after[row][k], bit) == has_bit32(before[bit / 8][k], 8 * row + bit % 8)
       }
     }
+  }
+}
+
+// A round of swaps trades one bit of a row's number for one bit of a column's.
+proof fn moves_bit(
+  before: [Plane],
+  after: [Plane],
+  apart: Int,
+  shift: Int,
+  mask: u32,
+  row: Int,
+  k: Int,
+  bit: Int,
+) {
+  require (apart, shift, mask) is (1, 1, 0x5555_5555)
+    | (2, 2, 0x3333_3333)
+    | (4, 4, 0x0f0f_0f0f)
+    | (1, 8, 0x00ff_00ff)
+    | (2, 16, 0x0000_ffff)
+  require before.size == after.size, before.size == 8 or (before.size == 4 and apart < 4)
+  require are_swapped(before, after, before.size, apart, shift, mask)
+  require 0 <= row < before.size, 0 <= k < 16, 0 <= bit < 32
+
+  spec from_row = source(row, bit, apart, shift).0
+  spec from_bit = source(row, bit, apart, shift).1
+  claim 0 <= from_row < before.size and 0 <= from_bit < 32
+  claim has_bit32(after[row][k], bit) == has_bit32(before[from_row][k], from_bit)
+
+  first = if is_first(row, apart) { row } else { row - apart }
+  prove is_swapped(
+    before[first],
+    before[first + apart],
+    after[first],
+    after[first + apart],
+    shift,
+    mask,
+  )
+  swaps_words(before[first][k], before[first + apart][k], shift, mask, bit)
+}
+
+spec fn source(row: Int, bit: Int, apart: Int, shift: Int) -> (Int, Int) {
+  if is_first(row, apart) == is_first(bit, shift) { return (row, bit) }
+  if is_first(row, apart) { (row + apart, bit - shift) } else { (row - apart, bit + shift) }
+}
+
+proof fn swaps_words(first: u32, second: u32, shift: Int, mask: u32, bit: Int) {
+  require (shift, mask) is (1, 0x5555_5555)
+    | (2, 0x3333_3333)
+    | (4, 0x0f0f_0f0f)
+    | (8, 0x00ff_00ff)
+    | (16, 0x0000_ffff)
+  require 0 <= bit < 32
+
+  spec change = ((first >> shift) ^ second) & mask
+  claim has_bit32(first ^ (change <<% shift), bit)
+    == if is_first(bit, shift) { has_bit32(first, bit) } else { has_bit32(second, bit - shift) }
+  claim has_bit32(second ^ change, bit)
+    == if is_first(bit, shift) { has_bit32(first, bit + shift) } else { has_bit32(second, bit) }
+}
+
+proof fn transposes_bits(
+  before: [Plane; 8],
+  once: [Plane; 8],
+  twice: [Plane; 8],
+  after: [Plane; 8],
+) {
+  require are_swapped(before, once, 8, 1, 1, 0x5555_5555)
+  require are_swapped(once, twice, 8, 2, 2, 0x3333_3333)
+  require are_swapped(twice, after, 8, 4, 4, 0x0f0f_0f0f)
+  claim are_bits_transposed(before, after)
+
+  prove every row in 0..8 {
+    every k in 0..16 {
+      every bit in 0..32 {
+        has_bit32(after[row][k], bit) == has_bit32(before[bit % 8][k], bit - bit % 8 + row)
+      }
+    }
+  } by {
+    second = source(row, bit, 4, 4)
+    first = source(second.0, second.1, 2, 2)
+    prove source(first.0, first.1, 1, 1) == (bit % 8, bit - bit % 8 + row)
+    moves_bit(twice, after, 4, 4, 0x0f0f_0f0f, row, k, bit)
+    moves_bit(once, twice, 2, 2, 0x3333_3333, second.0, k, second.1)
+    moves_bit(before, once, 1, 1, 0x5555_5555, first.0, k, first.1)
+  }
+}
+
+proof fn transposes_bytes(before: [Plane; 4], once: [Plane; 4], after: [Plane; 4]) {
+  require are_swapped(before, once, 4, 1, 8, 0x00ff_00ff)
+  require are_swapped(once, after, 4, 2, 16, 0x0000_ffff)
+  claim are_bytes_transposed(before, after)
+
+  prove every row in 0..4 {
+    every k in 0..16 {
+      every bit in 0..32 {
+        has_bit32(after[row][k], bit) == has_bit32(before[bit / 8][k], 8 * row + bit % 8)
+      }
+    }
+  } by {
+    first = source(row, bit, 2, 16)
+    prove source(first.0, first.1, 1, 8) == (bit / 8, 8 * row + bit % 8)
+    moves_bit(once, after, 2, 16, 0x0000_ffff, row, k, bit)
+    moves_bit(before, once, 1, 8, 0x00ff_00ff, first.0, k, first.1)
   }
 }
 
@@ -156,8 +259,6 @@ proof fn needs_no_more_bits(used: Plane, bits: u32, spans: [Span]) {
       and half(span, 16) >> (bits >> 16).bit_width() == 0
   } by {
     prove span == span_at(spans, i / 16, i % 16)
-    prove span & used[i % 16] == span and used[i % 16] & bits == used[i % 16]
-    prove span & bits == span
     is_no_wider(span, bits)
   }
 }

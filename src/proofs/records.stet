@@ -12,12 +12,6 @@ proof fn unpacks(record: Record) {
   }
 }
 
-proof fn shifts_in(marks: u64, mark: Bool) {
-  claim every k in 0..64 {
-    has_bit((marks <<% 1) | u64(mark), k) == if k == 0 { mark } else { has_bit(marks, k - 1) }
-  }
-}
-
 // The records before `end` have been dealt with.
 spec fn Records.has_found(self, found: [Record], next_large: Int, rooms: [Room], end: Int) -> Bool {
   require 0 <= end <= @all.size
@@ -37,7 +31,6 @@ proof fn steps(records: Records, rooms: [Room], at: Int) {
   claim is_small(record) or records.large.get(large) == record
 
   prove records.all == records.all[..at + 1] + records.all[at + 1..]
-  filter_join(records.all[..at + 1], records.all[at + 1..], each => not is_small(each))
 }
 
 proof fn skips(records: Records, rooms: [Room], from: Int, to: Int) {

@@ -69,10 +69,6 @@ proof fn sees_group(before: Edges, group: Edges, after: Edges, glyphs: [InkBox],
   require every k in 0..8 { after.is_widened(before, group, k) }
   claim after.has_seen(glyphs, at + 8)
 
-  prove every i in at..min(at + 8, glyphs.size) {
-    if glyphs[i].has_ink() { after.holds(i - at, glyphs[i]) }
-  }
-
   prove every k in 0..8 { after.is_tight(k, glyphs) }
 }
 
@@ -131,9 +127,7 @@ spec fn inked_before(mask: u32, k: Int) -> Int {
 proof fn counts_lane(mask: u32, k: Int) {
   require 0 <= k < 8
   claim inked_before(mask, k + 1) == inked_before(mask, k) + Int(not has_bit32(mask, k))
-      and inked_before(mask, k) <= k by {
-    cases k
-  }
+    and inked_before(mask, k) <= k
 }
 
 // Each inked lane before `end` is listed after those that come before it.

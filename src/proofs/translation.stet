@@ -144,8 +144,6 @@ proof fn adds_font(member: Translation, end: Int, font: Size, setting: Setting) 
   if end > 0 {
     adds_font(member, end - 1, font, setting)
     line_overflows(member.lines[end - 1], setting)
-    prove (member.records.all[end - 1].font == font)
-      == (member.lines[end - 1].units_per_em == units_per_em)
   }
 }
 
