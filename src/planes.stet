@@ -373,7 +373,7 @@ pub fn Gauge.count_spans(self, spans: [Span]) -> List<Int> {
   claim every i, room in @rooms { result[i] == count_out(spans, room) }
 
   // It's quicker to look at a few spans than to make a block of them.
-  if spans.size <= block_size / max(@rooms.size, 1) {
+  if @rooms.is_empty() or spans.size <= block_size / @rooms.size {
     return @rooms.map(room => spans.count(span => sticks_out(span, room)))
   }
 
