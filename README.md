@@ -71,17 +71,25 @@ If there are none, every slot of that row gets `:needs`, with the least `max_lin
 The `culprits` are the strings of the slot's row that the design would clip, worst first. Each one's `excess` gives the pixels that it lacks above, below and across.
 
 ## What's proved
-For every row, going by the bounds that were found for its lines:
-- A recommended setting clips none of the lines, in exact arithmetic.
-- Its font size and line height are within the component's limits.
-- All the row's slots get the same baseline.
-- Given each slot's tallest, deepest and widest ink, a row is only refused if no settings could hold it.
+These are claims on the public calls in lineheights.stet. They go by the glyphs, keys and rows that you supplied, in exact arithmetic, and cover the vector code.
+- **Nothing is lost or misfiled.** `add_line` gives the slot that you named every glyph of an inked line, under its key, and changes no other slot. No later call drops a line or splits a row. A call fails only for an unknown slot, or `Catalog` for a repeated name.
+- **Bounds are exact,** for a line and for a slot. They hold every inked glyph, and each edge touches one.
+- **Counts are exact.** `count_overflows` gives the lines and glyphs that a plain scan would, for a slot of any size.
+- **Every slot gets advice, and a recommended setting clips none of its glyphs.** Its font size and line height are within the component's limits, and no line is wider than `max_width`.
+- **A row has one baseline.** `share_row` joins the rows of the slots that you named, and no others. Either all of a row's slots fit on the same baseline, or none of them fits.
+- **A row is only refused if it can't fit,** so that no baseline has a safe setting for all its slots. Each slot's figures in `:needs` then hold its smallest text, on a baseline that's deep enough for the whole row, and no lower figure would.
+- **The culprits are all the strings that the design clips, and no others.** They're in order of the excess that they report.
+- **No index, sum or conversion in the package can panic.** It has three deliberate panics, at sizes that no machine has the memory for: 2^32 slots, 2^32 pages of glyphs, and 2^63 glyphs in a slot.
 
-The proofs are about calls that return, and don't rule out a panic.
+The proofs are about calls that return, so they don't cover running out of memory or time. They take Stet's own libraries to do what they claim, including that parallel work gives a plain loop's result.
 
 ## What's only tested
-- The vector code that finds bounds and counts overflows is compared with plain scans, including at the ends of the 16-bit and 32-bit ranges.
-- Filing lines under slots and keys, packing them, joining rows, picking the best setting, naming culprits and the figures in `:needs` are checked on random portals, against a model that tries every setting on every glyph (tests/model.tests).
+These are checked on random portals, against a model that tries every setting on every glyph (tests/model.tests):
+- That a row gets the *best* of its safe settings, as described above, and so keeps a design that clips nothing.
+- That a row fits once its limits are raised to the figures in `:needs`.
+- The pixels in each culprit's `excess`, that a wrapped string is named only once, and the order of ties.
+
+The model checks the proved rules too, and the scripts in test/ run the built code on millions of glyphs.
 
 Ranges are checked at run time, where you make a value. An `InkBox` that's inside out, a baseline outside its line or a design outside its own limits panics there.
 
