@@ -177,7 +177,6 @@ pub fn Catalog.new(languages: [Str], components: [Component]) -> Catalog fails D
       invariant catalog.translations.size == done * languages.size + at
       invariant is_started(catalog.translations, languages, components)
       invariant catalog.languages.all == if done == 0 { languages[..at] } else { languages }
-      invariant every member in catalog.translations { member.is_in(catalog.store) }
       invariant at == 0 or first == done * languages.size
 
       added = Translation(language, component)

@@ -205,12 +205,8 @@ inline fn swap_bits<n>(edit rows: [Plane; n], apart: Int, shift: Int, mask: u32)
   claim are_swapped(old rows, rows, n, apart, shift, mask)
 
   for first in 0..n {
-    invariant are_swapped(old rows, rows, first, apart, shift, mask)
-
     prove (first & apart == 0) == is_first(first, apart)
-        and (first & apart != 0 or first | apart == first + apart) by {
-      cases apart == 1, apart == 2, first
-    }
+      and (first & apart != 0 or first | apart == first + apart)
 
     if first & apart == 0 {
       (low, high) = swap_pair(rows[first], rows[first | apart], shift, mask)
@@ -404,8 +400,9 @@ pub fn Gauge.count_blocks(self, store: Store, blocks: [Block]) -> List<Int> {
   var counts = List.filled(@rooms.size, 0), start: Size = 0
   while start < blocks.size {
     // Every pass has been over the earlier batches.
-    invariant start <= blocks.size and counts.size == @rooms.size
-    invariant every i, room in @rooms { counts[i] == count_in(blocks[..start], room) }
+    invariant start <= blocks.size
+      and counts.size == @rooms.size
+      and every i, room in @rooms { counts[i] == count_in(blocks[..start], room) }
 
     batch = blocks[start..min(start + batch_size, blocks.size)]
 
@@ -517,10 +514,6 @@ inline fn compare(planes: [Plane], quartets: [Quartet], edit results: [Plane; ma
   }
 
   for index, quartet in quartets {
-    invariant every at in 0..4 * index {
-      is_compared(results[at], planes, quartets[at / 4], at % 4)
-    }
-
     var greater: [Plane; 4] = [[0; 16]; 4]
     for bit, plane in planes {
       for n in 0..4 {

@@ -159,14 +159,6 @@ proof fn moves_bit(
   claim has_bit32(after[row][k], bit) == has_bit32(before[from_row][k], from_bit)
 
   first = if is_first(row, apart) { row } else { row - apart }
-  prove is_swapped(
-    before[first],
-    before[first + apart],
-    after[first],
-    after[first + apart],
-    shift,
-    mask,
-  )
   swaps_words(before[first][k], before[first + apart][k], shift, mask, bit)
 }
 
@@ -231,6 +223,8 @@ proof fn transposes_bytes(before: [Plane; 4], once: [Plane; 4], after: [Plane; 4
   } by {
     first = source(row, bit, 2, 16)
     prove source(first.0, first.1, 1, 8) == (bit / 8, 8 * row + bit % 8)
+
+    // The bit is followed back through both rounds.
     moves_bit(once, after, 2, 16, 0x0000_ffff, row, k, bit)
     moves_bit(before, once, 1, 8, 0x00ff_00ff, first.0, k, first.1)
   }

@@ -68,8 +68,6 @@ proof fn sees_group(before: Edges, group: Edges, after: Edges, glyphs: [InkBox],
   require before.has_seen(glyphs, at), group.is_group(glyphs, at)
   require every k in 0..8 { after.is_widened(before, group, k) }
   claim after.has_seen(glyphs, at + 8)
-
-  prove every k in 0..8 { after.is_tight(k, glyphs) }
 }
 
 spec fn least(lanes: Lanes) -> i32 {
