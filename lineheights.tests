@@ -147,6 +147,25 @@ test "a slot is told which of its neighbors' strings moved it" {
   expect culprits_of(catalog, english) == ["hi tall 4 0 0"]
 }
 
+test "a string that its own design clips is still named beside a smaller component" {
+  heading = Component {
+    ..label,
+    name: "heading",
+    design: Setting { font_size: 24, baseline: 21, line_height: 30 },
+  }
+
+  title = Slot("te", "heading")
+  var catalog = Catalog(["te"], [heading, button])
+  catalog.add_line(title, "plain", 1000, [glyph(0, 875)])
+  catalog.add_line(title, "stacked", 1000, [glyph(-600, 550)])
+  expect culprits_of(catalog, title) == ["te stacked 0 6 0"]
+
+  // The plain string is named now too, since it pushes the button's baseline down.
+  catalog.share_row([title, telugu])
+  expect verdict_of(catalog, title) == fits(24, 21, 36)
+  expect culprits_of(catalog, title) == ["te plain 7 0 0", "te stacked 0 6 0"]
+}
+
 test "a string that wraps is named once" {
   var catalog = portal()
   catalog.add_line(telugu, "terms", 1000, [glyph(0, 1000)])
