@@ -310,11 +310,13 @@ pub spec fn Translation.has_keys_below(self, count: Int) -> Bool {
   every line in @lines { line.key < count }
 }
 
-// Whether the design, moved to a baseline, would clip one of the lines that have this key.
+// Whether a line with this key is clipped by its own design, or is too tall for the row's baseline.
 pub spec fn Translation.clips(self, key: Int, baseline: Pixels) -> Bool {
-  baseline <= @component.design.line_height and any line in @lines {
+  design = @component.design
+  any line in @lines {
     line.key == key
-      and not line.is_inside(Setting { ..@component.design, baseline }, @component.max_width)
+      and not (line.is_inside(design, @component.max_width)
+        and line.fits_above(baseline, design.font_size))
   }
 }
 

@@ -366,6 +366,22 @@ test "every answer matches the model, however the lines arrive" (seed: u32, extr
   expect_best_settings(portal)
 }
 
+test "sharing a row never hides a culprit, or makes its excess look smaller" (seed: u32) {
+  portal = if each(false, true) { untidy_portal(seed) } else { any_portal(seed) }
+  plan = portal.catalog().recommend()
+  for slot, alone in Portal { ..portal, rows: [] }.catalog().recommend() {
+    for culprit in alone.culprits {
+      expect advice_for(plan, slot).culprits.any(named => {
+        named.slot == slot
+          and named.key == culprit.key
+          and named.excess.above >= culprit.excess.above
+          and named.excess.below == culprit.excess.below
+          and named.excess.width == culprit.excess.width
+      })
+    }
+  }
+}
+
 test "culprits match the model at any font size" (seed: u32, font_size: lineheights.FontSize) {
   var portal = untidy_portal(seed)
   for edit part in portal.components { part.design.font_size = max(font_size, part.min_font_size) }
