@@ -13,14 +13,14 @@
 3. My text is never made smaller than its minimum size, and never outgrows its component's limits.
 4. Languages on a shared row always have the same baseline.
 5. I'm only told that text can't fit when no setting within my limits would hold it.
-6. If my design has to change, I'm told every string that it would have clipped, and no others.
+6. I'm told every string that my design would have clipped, whatever row it's on. The only others named are those too tall for a neighbor's baseline on a shared row.
 
 ## Other rules
 - A box with neither width nor height is a space, and has no ink. A box that lacks only one of them is ink.
 - Ink that just touches the edge of its line box isn't clipped.
 - The baseline is always inside the line box, even if all the ink is on one side of it.
 - A slot with no ink keeps its design, unless its row moves its baseline.
-- Where a row's designs have different baselines, the one nearest the top counts as the design's for them all, both in choosing a setting and in naming culprits.
+- Where a row's designs have different baselines, the one nearest the top counts as the design's in choosing a setting.
 - Of two baselines that are equally good, the one nearer the top is chosen.
 - Culprits are ranked by the sum of their excess. Ties go by component, then language, then the order in which the clipped lines were added.
 - A wrapped string is named once, with the worst excess of its lines on each side.

@@ -68,7 +68,7 @@ The font size stays between `min_font_size` and the design's, and the line heigh
 
 If there are none, every slot of that row gets `:needs`, with the least `max_line_height` and `max_width` that it takes for the row to fit. Raise the limits that are lower than those.
 
-The `culprits` are the strings of the slot's row that the design would clip, worst first. Each one's `excess` gives the pixels that it lacks above, below and across.
+The `culprits` are the strings of the slot's row that their component's design would clip, worst first. Each one's `excess` gives the pixels that it lacks above, below and across. If a row's designs have different baselines, the room above is measured from the one nearest the top, since a taller string pushes that one down. So beside a small badge, every string of a large heading may be named.
 
 ## What's proved
 These are claims on the public calls in lineheights.stet. They go by the glyphs, keys and rows that you supplied, in exact arithmetic, and cover the vector code.
@@ -78,7 +78,7 @@ These are claims on the public calls in lineheights.stet. They go by the glyphs,
 - **Every slot gets advice, and a recommended setting clips none of its glyphs.** Its font size and line height are within the component's limits, and no line is wider than `max_width`.
 - **A row has one baseline.** `share_row` joins the rows of the slots that you named, and no others. Either all of a row's slots fit on the same baseline, or none of them fits.
 - **A row is only refused if it can't fit,** so that no baseline has a safe setting for all its slots. Each slot's figures in `:needs` then hold its smallest text, on a baseline that's deep enough for the whole row, and no lower figure would.
-- **The culprits are all the strings that the design clips, and no others.** They're in order of the excess that they report.
+- **Every string that its design clips is a culprit.** So is one that's too tall for the baseline of another design on its row, and no others are. They're in order of the excess that they report.
 - **No index, sum or conversion in the package can panic.** It has three deliberate panics, at sizes that no machine has the memory for: 2^32 slots, 2^32 pages of glyphs, and 2^63 glyphs in a slot.
 
 The proofs are about calls that return, so they don't cover running out of memory or time. They take Stet's own libraries to do what they claim, including that parallel work gives a plain loop's result.

@@ -5,13 +5,14 @@ import ./names { Names }
 import ./translation { Slot, Translation }
 import ./units { Pixels }
 
-// A string that forces extra room, and by how much its component's design would clip it.
+// A string that forces extra room, and by how much its component's design would clip it. On a
+// shared row, the room above the baseline is the least that any of the row's designs has.
 pub data Culprit { slot: Slot, key: Text, excess: Excess }
 
 // A culprit with numbers in place of its names, which is much cheaper to merge and sort.
 data Suspect { member: Size, key: Size, excess: Excess }
 
-// Whether these are all the strings that the design would clip on a baseline, and no others.
+// Whether these are exactly the strings that their designs or the row's baseline would clip.
 pub spec fn are_exact(
   culprits: [Culprit],
   members: [read Translation],
@@ -45,7 +46,7 @@ spec fn has_suspect(suspects: [Suspect], member: Int, key: Int) -> Bool {
 // Returns the culprits worst first. A string that wraps has several lines with one key. It's named
 // once, with the worst of each side.
 pub fn of_row(members: [read Translation], baseline: Pixels, keys: Names) -> List<Culprit> {
-  proved require every member in members { baseline <= member.component.design.line_height }
+  proved require every member in members { baseline <= member.component.design.baseline }
   proved require every member in members { member.has_keys_below(keys.all.size) }
   claim are_exact(result, members, baseline, keys.all)
   claim is_worst_first(result)
@@ -96,7 +97,7 @@ spec fn are_suspects(suspects: [Suspect], members: [read Translation], baseline:
 }
 
 fn add_suspects(edit suspects: List<Suspect>, number: Size, member: Translation, baseline: Pixels) {
-  proved require baseline <= member.component.design.line_height
+  proved require baseline <= member.component.design.baseline
   claim (old suspects).is_prefix_of(suspects)
   claim every suspect in suspects[old suspects.size..] {
     suspect.member == number and member.clips(suspect.key, baseline)

@@ -320,16 +320,25 @@ pub spec fn Translation.clips(self, key: Int, baseline: Pixels) -> Bool {
   }
 }
 
-// Returns the records of the lines that the design would clip on a baseline, in order.
+// The design, with its top edge lowered until it has the row's baseline. Moving the baseline up
+// instead would add room underneath, and hide the strings that the design clips there.
+inline fn Translation.trimmed_design(self, baseline: Pixels) -> Setting {
+  proved require baseline <= @component.design.baseline
+
+  design = @component.design
+  Setting { ..design, baseline, line_height: baseline + design.line_height - design.baseline }
+}
+
+// Returns the records of the lines that are culprits on a row's baseline, in order.
 pub fn Translation.clipped_lines(self, baseline: Pixels) -> List<Record> {
-  require baseline <= @component.design.line_height
+  require baseline <= @component.design.baseline
   claim every key: Size {
     @clips(key, baseline) == any record in result { record.key == key }
   }
 
   claim every record in result { @has_font(record.font) }
 
-  design = Setting { ..@component.design, baseline }
+  design = @trimmed_design(baseline)
   rooms = @fonts.map((units_per_em, _) => room_of(design, units_per_em))
   prove every i, record in @records.all {
     records.is_clipped(record, rooms[record.font])
@@ -343,11 +352,11 @@ pub fn Translation.clipped_lines(self, baseline: Pixels) -> List<Record> {
 
 pub spec fn Translation.has_font(self, font: Size) -> Bool { font < @fonts.size }
 
-// Returns how much more room a line needs than the design gives it on a baseline.
+// Returns how much more room a line needs than its design and its row's baseline give it.
 pub inline fn Translation.excess(self, record: Record, baseline: Pixels) -> Excess {
-  proved require @has_font(record.font), baseline <= @component.design.line_height
+  proved require @has_font(record.font), baseline <= @component.design.baseline
 
-  record.excess(Setting { ..@component.design, baseline }, @fonts.key_at(record.font))
+  record.excess(@trimmed_design(baseline), @fonts.key_at(record.font))
 }
 
 // Edges are whole numbers, so rounding the room down doesn't change which of them are inside it.

@@ -186,15 +186,16 @@ fn expect_best_settings(portal: Portal) {
   }
 }
 
-test "the culprits are exactly the strings that the design clips" (seed: u32) {
+test "the culprits are exactly the strings that the design clips, alone or on its row" (seed: u32) {
   portal = any_portal(seed)
   plan = portal.catalog().recommend()
   for slot in portal.slots() {
     row = portal.row_of(slot)
     baseline = portal.design_baseline(row)
-    clipped = portal.lines.filter(line => {
-      row.has(line.slot)
-        and portal.clips(line, Setting { ..portal.component(line.slot).design, baseline })
+    lines = portal.lines.filter(line => row.has(line.slot))
+    clipped = lines.filter(line => {
+      design = portal.component(line.slot).design
+      portal.clips(line, design) or portal.clips(line, Setting { ..design, baseline })
     })
 
     named = advice_for(plan, slot).culprits.map(culprit => culprit.key)
@@ -204,7 +205,9 @@ test "the culprits are exactly the strings that the design clips" (seed: u32) {
       setting_for(plan, member) == Setting { ..portal.component(member).design, baseline }
     })
 
-    expect keeps_design == named.is_empty()
+    expect keeps_design == lines.all(line => {
+      not portal.clips(line, Setting { ..portal.component(line.slot).design, baseline })
+    })
   }
 }
 
@@ -301,7 +304,7 @@ fn Portal.excess(self, line: Line, baseline: Int) -> Excess {
 
   Excess {
     above: max(pixels[0] - baseline, 0),
-    below: max(baseline + pixels[1] - part.design.line_height, 0),
+    below: max(part.design.baseline + pixels[1] - part.design.line_height, 0),
     width: if part.max_width is some(room) { max(pixels[2] - room, 0) } else { 0 },
   }
 }
