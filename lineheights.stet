@@ -15,27 +15,9 @@ import ./src/culprits
 import ./src/ink
 import ./src/line
 import ./src/names { Names }
-import ./src/planes
-import ./src/translation
+import ./src/planes { Store }
+import ./src/translation { Translation }
 import ./src/units
-
-pub type Cell = cell.Cell
-
-pub type Block = planes.Block
-
-pub type Store = planes.Store
-
-pub type Record = line.Record
-
-pub type FontUnits = units.FontUnits
-
-pub type Length = units.Length
-
-pub type Reach = units.Reach
-
-pub type Line = line.Line
-
-pub type Translation = translation.Translation
 
 pub type Pixels = units.Pixels
 pub type FontSize = units.FontSize
@@ -300,8 +282,8 @@ pub fn Catalog.recommend(self) -> Map<Slot, Advice> {
   claim every slot, _ in result { @has(slot) }
   claim every index, member in @translations {
     result.get(member.slot) is some(answer)
-      and answer.verdict.is_right(member, @row_of(index))
-      and answer.names_culprits(@row_of(index), @keys.all)
+      and advice.is_right(answer.verdict, member, @row_of(index))
+      and advice.names_culprits(answer, @row_of(index), @keys.all)
   }
 
   // Slots on a shared row have the same baseline.

@@ -6,7 +6,6 @@ import ./names { Names }
 import ./row
 import ./translation { Slot, Translation }
 import ./units { Pixels }
-import ./units
 
 // The least max_line_height and max_width, in pixels, that a slot needs for its row to fit.
 pub data Limits { line_height: Int, width: Int }
@@ -19,8 +18,8 @@ pub data Advice { verdict: Verdict, culprits: Frozen<List<Culprit>> }
 
 // A setting has to be safe. A row that can fit is never refused, and one that can't isn't asked for
 // more than it takes.
-pub spec fn Verdict.is_right(self, member: Translation, members: [read Translation]) -> Bool {
-  match self {
+pub spec fn is_right(verdict: Verdict, member: Translation, members: [read Translation]) -> Bool {
+  match verdict {
     :fits(setting) => member.is_safe(setting)
     :needs(limits) => not can_fit(members) and limits.are_least(member, members)
   }
@@ -42,7 +41,7 @@ pub spec fn can_fit(members: [read Translation]) -> Bool {
 }
 
 // Whether these limits hold a member's smallest text on its row, and no lower ones would.
-pub spec fn Limits.are_least(self, member: Translation, members: [read Translation]) -> Bool {
+spec fn Limits.are_least(self, member: Translation, members: [read Translation]) -> Bool {
   @width >= 0
     and member.fits_across(@width)
     and (every width in 0..@width { not member.fits_across(width) })
@@ -61,19 +60,19 @@ spec fn is_deep_enough(members: [read Translation], baseline: Int) -> Bool {
 }
 
 // The culprits are judged on the baseline of the row's designs that's nearest the top.
-pub spec fn Advice.names_culprits(self, members: [read Translation], keys: [Text]) -> Bool {
+pub spec fn names_culprits(answer: Advice, members: [read Translation], keys: [Text]) -> Bool {
   any highest in members {
     baseline = highest.component.design.baseline
     (every member in members { baseline <= member.component.design.baseline })
-      and culprits.are_exact(@culprits.value, members, baseline, keys)
-      and culprits.is_worst_first(@culprits.value)
+      and culprits.are_exact(answer.culprits.value, members, baseline, keys)
+      and culprits.is_worst_first(answer.culprits.value)
   }
 }
 
 pub spec fn suits_row(answers: [Advice], members: [read Translation], keys: [Text]) -> Bool {
   answers.size == members.size and every i, answer in answers {
-    answer.verdict.is_right(members[i], members)
-      and answer.names_culprits(members, keys)
+    is_right(answer.verdict, members[i], members)
+      and names_culprits(answer, members, keys)
       and answer.verdict.lines_up_with(answers[0].verdict)
   }
 }
@@ -94,7 +93,7 @@ pub fn for_row(members: [read Translation], keys: Names) -> List<Advice> {
 fn verdicts(members: [read Translation]) -> List<Verdict> {
   require not members.is_empty()
   claim result.size == members.size
-  claim every i, verdict in result { verdict.is_right(members[i], members) }
+  claim every i, verdict in result { is_right(verdict, members[i], members) }
   claim every verdict in result { verdict.lines_up_with(result[0]) }
 
   cells = members.map(member => member.cell())

@@ -168,8 +168,8 @@ proof fn answers_each_slot(
 
   claim every index, member in catalog.translations {
     plan.get(member.slot) is some(answer)
-      and answer.verdict.is_right(member, catalog.row_of(index))
-      and answer.names_culprits(catalog.row_of(index), catalog.keys.all)
+      and advice.is_right(answer.verdict, member, catalog.row_of(index))
+      and advice.names_culprits(answer, catalog.row_of(index), catalog.keys.all)
       and rows.position(catalog.rows.smallest_in_set(index)) is some(row)
       and answers[row].first() is some(first)
       and answer.verdict.lines_up_with(first.verdict)
