@@ -42,6 +42,23 @@ test "a tall script and a deep one share the shrinking" {
   expect fitted([cell_of(14, 0), cell_of(0, 14)]) == [(13, 12, 20), (13, 12, 24)]
 }
 
+test "a line is kept short even beside one that's always taller" {
+  design = Setting { ..button.design, line_height: 40 }
+  banner = Component { ..button, design, max_line_height: 40 }
+  expect fitted([cell_of(10, 8), cell_of(10, 0, banner)]) == [(16, 12, 20), (16, 12, 40)]
+}
+
+test "of two baselines that are equally good, the one nearer the top is chosen" {
+  // A baseline of 15 would just swap the two sizes, and the design's 14 would make both 4.
+  fixed = Component {
+    ..button,
+    design: Setting { ..button.design, line_height: 24 },
+    min_font_size: 1,
+  }
+
+  expect fitted([cell_of(48, 0, fixed), cell_of(0, 35, fixed)]) == [(4, 13, 24), (5, 13, 24)]
+}
+
 test "cells that fit alone may not fit together" {
   expect fit([cell_of(17, 0)]) is not none and fit([cell_of(0, 17)]) is not none
   expect fit([cell_of(17, 0), cell_of(0, 17)]) is none

@@ -177,6 +177,27 @@ test "each slot gets the best setting that there is" (seed: u32) {
   expect_best_settings(any_portal(seed))
 }
 
+// In any_portal, a row of several slots is often refused or has few baselines to choose from.
+test "a row of tall scripts and deep ones gets the best of its many baselines" (seed: u32) {
+  var rng = random.new(seed), portal = Portal { ..any_portal(seed), lines: [] }
+  for edit part in portal.components {
+    part.min_font_size = 1
+    part.max_line_height += rng.below(20)
+    part.design.line_height = between(edit rng, part.design.line_height, part.max_line_height)
+    part.design.baseline = between(edit rng, part.design.line_height / 2, part.design.line_height)
+  }
+
+  row = rng.sample(portal.slots(), between(edit rng, 2, 6))
+  portal.rows = [row]
+  for slot in row {
+    edge = i32(between(edit rng, -16, 8))
+    glyph = InkBox { left: 0, bottom: min(edge, 0), right: 1, top: max(edge, 0) }
+    portal.lines.push(Line { slot, key: "word", units_per_em: 8, glyphs: [glyph] })
+  }
+
+  expect_best_settings(portal)
+}
+
 fn expect_best_settings(portal: Portal) {
   plan = portal.catalog().recommend()
   for slot in portal.slots() {
