@@ -51,11 +51,20 @@ test "a misspelled slot is refused" {
 }
 
 test "a name that's listed twice is refused" {
-  expect Catalog(["hi", "hi"], [button]) fails DuplicateSlot { .. }
-  expect Catalog(["hi"], [button, label, button]) fails DuplicateSlot { .. }
+  expect Catalog(["hi", "hi"], [button]) fails DuplicateSlot {
+    slot: Slot { language: "hi", component: "button" },
+  }
+
+  expect Catalog(["hi"], [button, label, button]) fails DuplicateSlot {
+    slot: Slot { language: "hi", component: "button" },
+  }
 }
 
 test "a refusal names the slot" {
+  expect portal().ink_bounds(Slot("hi", "buton")) fails UnknownSlot {
+    slot: Slot { language: "hi", component: "buton" },
+  }
+
   expect UnknownSlot { slot: hindi }.text() == "the catalog has no button in hi"
   expect DuplicateSlot { slot: hindi }.text() == "button in hi is listed twice"
 }
@@ -103,7 +112,10 @@ test "rows that overlap have one baseline, even across components" {
 test "a row with a misspelled slot joins nothing" {
   var catalog = portal()
   catalog.add_line(hindi, "save", 1000, [glyph(0, 1100)])
-  expect catalog.share_row([hindi, english, Slot("xx", "button")]) fails UnknownSlot { .. }
+  expect catalog.share_row([hindi, english, Slot("xx", "button")]) fails UnknownSlot {
+    slot: Slot { language: "xx", component: "button" },
+  }
+
   catalog.share_row([])
   expect verdict_of(catalog, english) == fits(16, 14, 20)
 }

@@ -6,6 +6,11 @@ pub data InkBox { left: i32, bottom: i32, right: i32, top: i32 }
 
 // Makes a box from outside data. Returns none if it's inside out, as when y grows downward.
 pub fn InkBox.from_edges(left: i32, bottom: i32, right: i32, top: i32) -> InkBox? {
+  claim (result is none) == (right < left or top < bottom)
+  claim if result is some(box) {
+    (box.left, box.bottom, box.right, box.top) == (left, bottom, right, top)
+  }
+
   if left <= right and bottom <= top { InkBox { left, bottom, right, top } } else { none }
 }
 
