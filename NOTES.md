@@ -1,10 +1,11 @@
 # Notes
 
 ## Open questions about the spec
-- **What are a component's size limits?** We take a smallest font size, a greatest line height and, optionally, a greatest width. The height is for one line, so a caller divides a taller box among its lines.
-- **Extra room compared with what?** With the component's design: the font size, baseline and line height that it has today.
+- **What are a component's size limits?** We take a smallest font size, a greatest line height and, optionally, a greatest width. The height is for one line, so a caller divides a taller box among its lines. The alternative is to limit the height of all of a wrapped string's lines together.
+- **Extra room compared with what?** With the component's design: the font size, baseline and line height that it has today. So if Hindi pushes a row's baseline down, and a Telugu string that fitted the design then needs a taller line, only the Hindi string is named. The alternative is to name both.
+- **Who's to blame when a row's designs have different baselines?** We name every string that's too tall for the highest one, which can be all of a heading's, even if no line has to grow. The alternative is to name only what its own design clips, but then a small neighbor could grow with no string named.
 - **What is a shared row?** Any set of language and component pairs that the caller names. We assume that their line boxes start at the same top edge.
-- **Who places a line sideways?** The caller. A setting leaves enough width for each line, including ink that hangs left of its start, but gives no indent.
+- **Who places a line sideways?** The caller. A setting leaves enough width for each line, including ink that hangs left of its start, but gives no indent. So a component that clips at x = 0 cuts that ink off unless the caller moves the line. The alternative is an indent in each setting.
 - **What if the limits can't be met?** No setting is recommended for that row. The answer says how much room it would take, and other rows still get their settings.
 
 ## Rules that must always hold

@@ -46,7 +46,7 @@ A *slot* is one language in one component.
 | Call | What it does |
 |-|-|
 | `ink_bounds(glyphs)` | Returns the box around one line's ink, or none if it has no ink. |
-| `Catalog(languages, components)` | Makes a slot for every pair. Fails with `DuplicateSlot` if a name is repeated. |
+| `Catalog(languages, components)` | Makes a slot for every pair. Fails with `DuplicateSlot` if a repeated name would make a slot twice. |
 | `add_line(slot, key, units_per_em, glyphs)` | Measures a line. Add each line of a wrapped string under the same key. |
 | `share_row(slots)` | Gives the slots one baseline. Rows with a slot in common become one. |
 | `ink_bounds(slot)` | Returns the box around all the slot's ink, for each `units_per_em` in use. |
@@ -58,7 +58,7 @@ A call fails with `UnknownSlot`, and changes nothing, if the catalog has no such
 ## Units
 - **Glyph boxes** are in whole font units, as 32-bit numbers. The line starts at x = 0, the baseline is y = 0, and **y grows upward**. Use `InkBox.from_edges` on outside data, since it returns none for a box that's inside out. Lines may differ in `units_per_em`, but if one line mixes fonts, scale its boxes to one em and round outward.
 - **Settings and limits** are in whole pixels, up to 65,535. The baseline is measured down from the top of the line box. For finer steps, give them all in a smaller unit, such as quarter pixels. Hinting and effects such as shadows aren't allowed for unless your boxes include them.
-- **`max_width`** is optional. A line's width covers its ink and its start. If ink hangs to the left of the start, there's room for it, but you have to move that line right by as much. `ink_bounds` says how far.
+- **`max_width`** is optional. A line's width covers its ink and its start. If ink hangs to the left of the start, there's room for it, but you have to move that line right by as much. `ink_bounds(glyphs)` of that line says how far. If you round the move up to a whole pixel, give a `max_width` that's one less.
 
 ## How a setting is chosen
 The font size stays between `min_font_size` and the design's, and the line height between the design's and `max_line_height`. Of all the settings that clip nothing, a row gets those with:
@@ -66,7 +66,7 @@ The font size stays between `min_font_size` and the design's, and the line heigh
 2. then the least total line height;
 3. then the baseline nearest the design's.
 
-If there are none, every slot of that row gets `:needs`, with the least `max_line_height` and `max_width` that it takes for the row to fit. Raise the limits that are lower than those.
+If there are none, every slot of that row gets `:needs`, with the least `max_line_height` and `max_width` that it takes for the row to fit. Raise the limits that are lower than those. A figure can be over 65,535, as when `units_per_em` is far too small, and no limit can be raised that far.
 
 The `culprits` are the strings of the slot's row that their component's design would clip, worst first. Each one's `excess` gives the pixels that it lacks above, below and across. If a row's designs have different baselines, the room above is measured from the one nearest the top, since a taller string pushes that one down. So beside a small badge, every string of a large heading may be named.
 
@@ -75,7 +75,7 @@ These are claims on the public calls in lineheights.stet. They go by the glyphs,
 - **Nothing is lost or misfiled.** `add_line` gives the slot that you named every glyph of an inked line, under its key, and changes no other slot. No later call drops a line or splits a row. A call fails only for an unknown slot, or `Catalog` for a repeated name.
 - **Bounds are exact,** for a line and for a slot. They hold every inked glyph, and each edge touches one.
 - **Counts are exact.** `count_overflows` gives the lines and glyphs that a plain scan would, for a slot of any size.
-- **Every slot gets advice, and a recommended setting clips none of its glyphs.** Its font size and line height are within the component's limits, and no line is wider than `max_width`.
+- **Every slot gets advice, and a recommended setting clips none of its glyphs at the top or bottom.** Its font size and line height are within the component's limits, and no line is wider than `max_width`. Keeping a line inside that width, and finding room for all the lines of a wrapped string, are up to you.
 - **A row has one baseline.** `share_row` joins the rows of the slots that you named, and no others. Either all of a row's slots fit on the same baseline, or none of them fits.
 - **A row is only refused if it can't fit,** so that no baseline has a safe setting for all its slots. Each slot's figures in `:needs` then hold its smallest text, on a baseline that's deep enough for the whole row, and no lower figure would.
 - **Every string that its design clips is a culprit.** So is one that's too tall for the baseline of another design on its row, and no others are. They're in order of the excess that they report.
@@ -84,7 +84,7 @@ These are claims on the public calls in lineheights.stet. They go by the glyphs,
 The proofs are about calls that return, so they don't cover running out of memory or time. They take Stet's own libraries to do what they claim, including that parallel work gives a plain loop's result.
 
 ## What's only tested
-These are checked on random portals, against a model that tries every setting on every glyph (tests/model.tests):
+These are checked on small random portals, against a model that tries every setting on every glyph (tests/model.tests):
 - That a row gets the *best* of its safe settings, as described above, and so keeps a design that clips nothing.
 - That a row fits once its limits are raised to the figures in `:needs`.
 - The pixels in each culprit's `excess`, that a wrapped string is named only once, and the order of ties.
@@ -102,6 +102,6 @@ Ranges are checked at run time, where you make a value. An `InkBox` that's insid
 | Each slot's bounds, and its overflows at 32 spacings | 35 ms | 25 ms |
 | Recommending 2,400 settings with all their culprits, and freeing everything | 70 ms | 35 ms |
 
-It needs about 245 MB beside the caller's own data. A catalog keeps about three bytes for each inked glyph, eight for each line, and one copy of each key.
+It needs about 245 MB beside the caller's own data. A catalog keeps about three bytes for each inked glyph, eight for each line, and one copy of each key. A line with ink over 65,535 units from its baseline takes sixteen bytes a glyph, and a slot may keep four for each glyph of its longest line.
 
 Lines can be added in any order, but it's quickest to add one language at a time, with the keys in the same order for each. `count_overflows` and `recommend` use idle cores, and give the same answers on any number. Set `STET_CORES=1` to keep to one.
