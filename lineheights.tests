@@ -204,3 +204,111 @@ test "a mark counts wherever it is in a line, however long" {
   expect verdict_of(catalog, hindi) == fits(16, 18, 23)
   expect culprits_of(catalog, hindi) == ["hi terms 4 0 0"]
 }
+
+const hindi_heading = Slot("hi", "heading")
+const hindi_badge = Slot("hi", "badge")
+
+// A large heading and a small badge, neither of which may shrink.
+fn masthead(badge_limit: Pixels = 30) -> Catalog {
+  heading = Component {
+    name: "heading",
+    design: Setting { font_size: 24, baseline: 21, line_height: 30 },
+    min_font_size: 24,
+    max_line_height: 40,
+  }
+
+  badge = Component {
+    name: "badge",
+    design: Setting { font_size: 12, baseline: 14, line_height: 22 },
+    min_font_size: 12,
+    max_line_height: badge_limit,
+  }
+
+  Catalog(["hi", "te"], [heading, badge])
+}
+
+// The two share a row in Hindi, and each has an ordinary string. The badge allows a baseline of 19.
+fn heading_beside_badge(badge_limit: Pixels = 30) -> Catalog {
+  var catalog = masthead(badge_limit)
+  catalog.share_row([hindi_heading, hindi_badge])
+  catalog.add_line(hindi_heading, "plain", 1000, [glyph(-200, 750)])
+  catalog.add_line(hindi_badge, "new", 1000, [glyph(-200, 750)])
+  catalog
+}
+
+test "a heading that only uses a badge's spare room isn't named" {
+  catalog = heading_beside_badge()
+  expect verdict_of(catalog, hindi_heading) == fits(24, 18, 30)
+  expect verdict_of(catalog, hindi_badge) == fits(12, 18, 22)
+  expect culprits_of(catalog, each(hindi_heading, hindi_badge)).is_empty()
+}
+
+test "only the string that makes a badge grow is named, by as much as it grows" {
+  var catalog = heading_beside_badge()
+  catalog.add_line(hindi_heading, "tall", 1000, [glyph(-200, 850)])
+  expect verdict_of(catalog, hindi_heading) == fits(24, 21, 30)
+  expect verdict_of(catalog, hindi_badge) == fits(12, 21, 24)
+  expect culprits_of(catalog, each(hindi_heading, hindi_badge)) == ["hi tall 2 0 0"]
+}
+
+test "a string may use all that its row allows" {
+  var catalog = heading_beside_badge()
+  catalog.add_line(hindi_heading, "edge", 1000, [glyph(-200, 791)])
+  expect verdict_of(catalog, hindi_heading) == fits(24, 19, 30)
+  expect verdict_of(catalog, hindi_badge) == fits(12, 19, 22)
+  expect culprits_of(catalog, hindi_heading).is_empty()
+}
+
+test "a string that passes what its row allows by one font unit is named" {
+  var catalog = heading_beside_badge()
+  catalog.add_line(hindi_heading, "edge", 1000, [glyph(-200, 792)])
+  expect verdict_of(catalog, hindi_heading) == fits(24, 20, 30)
+  expect verdict_of(catalog, hindi_badge) == fits(12, 20, 23)
+  expect culprits_of(catalog, hindi_heading) == ["hi edge 1 0 0"]
+}
+
+test "a row that can't fit names only the string that takes the room" {
+  var catalog = heading_beside_badge(badge_limit: 23)
+  catalog.add_line(hindi_heading, "tall", 1000, [glyph(-200, 850)])
+  expect verdict_of(catalog, hindi_heading) == :needs(Limits { line_height: 26, width: 12 })
+  expect verdict_of(catalog, hindi_badge) == :needs(Limits { line_height: 24, width: 6 })
+  expect culprits_of(catalog, hindi_heading) == ["hi tall 2 0 0"]
+}
+
+test "an ordinary string is named beside a badge with no room to spare" {
+  var catalog = heading_beside_badge()
+  catalog.add_line(hindi_badge, "deep", 1000, [glyph(-800, 750)])
+  expect verdict_of(catalog, hindi_heading) == fits(24, 18, 30)
+  expect verdict_of(catalog, hindi_badge) == fits(12, 18, 28)
+  expect culprits_of(catalog, hindi_heading) == ["hi plain 4 0 0", "hi deep 0 2 0"]
+}
+
+test "a badge with no strings doesn't take a heading's room" {
+  var catalog = masthead()
+  catalog.share_row([hindi_heading, hindi_badge])
+  catalog.add_line(hindi_heading, "plain", 1000, [glyph(-200, 750)])
+  catalog.add_line(hindi_heading, "tall", 1000, [glyph(-200, 850)])
+  catalog.add_line(hindi_heading, "stack", 1000, [glyph(-450, 950)])
+  expect verdict_of(catalog, hindi_heading) == fits(24, 23, 34)
+  expect verdict_of(catalog, hindi_badge) == fits(12, 23, 23)
+  expect culprits_of(catalog, hindi_heading) == ["hi stack 2 2 0"]
+}
+
+test "a string that its own design clips is named even if its row has room for it" {
+  var catalog = heading_beside_badge()
+  catalog.add_line(hindi_badge, "high", 1000, [glyph(-200, 1300)])
+  expect verdict_of(catalog, hindi_heading) == fits(24, 18, 30)
+  expect verdict_of(catalog, hindi_badge) == fits(12, 18, 22)
+  expect culprits_of(catalog, hindi_heading) == ["hi high 2 0 0"]
+}
+
+test "a descender isn't named when a taller script lowers the baseline" {
+  telugu_heading = Slot("te", "heading")
+  var catalog = masthead()
+  catalog.share_row([hindi_heading, telugu_heading])
+  catalog.add_line(hindi_heading, "mark", 1000, [glyph(-200, 1000)])
+  catalog.add_line(telugu_heading, "low", 1000, [glyph(-375, 750)])
+  expect verdict_of(catalog, hindi_heading) == fits(24, 24, 30)
+  expect verdict_of(catalog, telugu_heading) == fits(24, 24, 33)
+  expect culprits_of(catalog, telugu_heading) == ["hi mark 3 0 0"]
+}
