@@ -59,14 +59,17 @@ spec fn is_deep_enough(members: [read Translation], baseline: Int) -> Bool {
   every member in members { member.fits_above(baseline) }
 }
 
-// The culprits are judged on the baseline of the row's designs that's nearest the top.
+// The culprits are judged on the lowest baseline that every member allows.
 pub spec fn names_culprits(answer: Advice, members: [read Translation], keys: [Text]) -> Bool {
-  any highest in members {
-    baseline = highest.component.design.baseline
-    (every member in members { baseline <= member.component.design.baseline })
-      and culprits.are_exact(answer.culprits.value, members, baseline, keys)
-      and culprits.is_worst_first(answer.culprits.value)
-  }
+  named = answer.culprits.value
+  culprits.is_worst_first(named)
+    and culprits.are_fair(named, members, keys)
+    and culprits.are_enough(named, members, keys)
+    and any baseline: Pixels {
+      (every member in members { member.allows(baseline) })
+        and (any member in members { not member.allows(baseline + 1) })
+        and culprits.are_exact(named, members, baseline, keys)
+    }
 }
 
 pub spec fn suits_row(answers: [Advice], members: [read Translation], keys: [Text]) -> Bool {

@@ -1,5 +1,6 @@
 // Finds the strings of a row that its design would clip, and ranks them.
 
+import ./cell { Setting }
 import ./line { Excess }
 import ./names { Names }
 import ./translation { Slot, Translation }
@@ -33,6 +34,38 @@ pub spec fn are_exact(
         }
       }
     }
+}
+
+// If no line of the row has to grow and no text has to shrink, a string is only named because its
+// own design clips it.
+pub spec fn are_fair(culprits: [Culprit], members: [read Translation], keys: [Text]) -> Bool {
+  if are_enough([], members, keys) {
+    every culprit in culprits {
+      any member in members {
+        any line in member.lines {
+          culprit.slot == member.slot
+            and keys.get(line.key) == culprit.key
+            and not line.is_inside(member.component.design, member.component.max_width)
+        }
+      }
+    }
+  }
+}
+
+// Whether all the row's other strings fit on one baseline, at their designs' font sizes and line
+// heights.
+pub spec fn are_enough(culprits: [Culprit], members: [read Translation], keys: [Text]) -> Bool {
+  any baseline: Pixels {
+    every member in members {
+      design = member.component.design
+      baseline <= design.line_height and every line in member.lines {
+        line.is_inside(Setting { ..design, baseline }, member.component.max_width)
+          or any culprit in culprits {
+            culprit.slot == member.slot and keys.get(line.key) == culprit.key
+          }
+      }
+    }
+  }
 }
 
 pub spec fn is_worst_first(culprits: [Culprit]) -> Bool {

@@ -310,6 +310,15 @@ pub spec fn Translation.has_keys_below(self, count: Int) -> Bool {
   every line in @lines { line.key < count }
 }
 
+// Whether the baseline can go this far down without the slot's ink needing a taller line than its
+// design has. The design's own baseline is always allowed.
+pub spec fn Translation.allows(self, baseline: Int) -> Bool {
+  design = @component.design
+  room = design.line_height - baseline
+  baseline <= design.baseline
+    or (room >= 0 and every line in @lines { line.fits_below(room, design.font_size) })
+}
+
 // Whether a line with this key is clipped by its own design, or is too tall for the row's baseline.
 pub spec fn Translation.clips(self, key: Int, baseline: Pixels) -> Bool {
   design = @component.design

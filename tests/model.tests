@@ -142,6 +142,27 @@ fn Portal.design_baseline(self, row: [Slot]) -> Int {
   row.map(slot => @component(slot).design.baseline).sorted()[0]
 }
 
+// Lowers the design's baseline until one more pixel would push ink out of the bottom of the line.
+fn Portal.allowed_baseline(self, slot: Slot) -> Int {
+  design = @component(slot).design
+  lines = @lines.filter(line => line.slot == slot)
+  for baseline in design.baseline..design.line_height {
+    room = design.line_height - baseline - 1
+    if lines.any(line => line.is_too_deep(design.font_size, room)) { return baseline }
+  }
+
+  design.line_height
+}
+
+fn Line.is_too_deep(self, font_size: Int, room: Int) -> Bool {
+  @inked().any(glyph => -glyph.bottom * font_size > room * @units_per_em)
+}
+
+fn Portal.room_above(self, slot: Slot) -> Int {
+  allowed = @row_of(slot).map(member => @allowed_baseline(member)).sorted()[0]
+  min(@component(slot).design.baseline, allowed)
+}
+
 // The order of preference that README.md gives.
 fn Portal.rank(self, row: [Slot], settings: [Setting]) -> (List<Int>, Int, Int) {
   losses =
@@ -216,7 +237,8 @@ test "the culprits are exactly the strings that the design clips, alone or on it
     lines = portal.lines.filter(line => row.has(line.slot))
     clipped = lines.filter(line => {
       design = portal.component(line.slot).design
-      portal.clips(line, design) or portal.clips(line, Setting { ..design, baseline })
+      raised = Setting { ..design, baseline: portal.room_above(line.slot) }
+      portal.clips(line, design) or portal.clips(line, raised)
     })
 
     named = advice_for(plan, slot).culprits.map(culprit => culprit.key)
@@ -311,7 +333,7 @@ fn expect_plain_bounds(portal: Portal) {
   }
 }
 
-fn Portal.excess(self, line: Line, baseline: Int) -> Excess {
+fn Portal.excess(self, line: Line, room_above: Int) -> Excess {
   part = @component(line.slot)
   var top = 0, bottom = 0, left = 0, right = 0
   for glyph in line.inked() {
@@ -324,19 +346,19 @@ fn Portal.excess(self, line: Line, baseline: Int) -> Excess {
   })
 
   Excess {
-    above: max(pixels[0] - baseline, 0),
+    above: max(pixels[0] - room_above, 0),
     below: max(part.design.baseline + pixels[1] - part.design.line_height, 0),
     width: if part.max_width is some(room) { max(pixels[2] - room, 0) } else { 0 },
   }
 }
 
 fn Portal.culprits(self, row: [Slot]) -> List<Culprit> {
-  baseline = @design_baseline(row)
   var found = Map<(Slot, Text), Culprit>()
   for slot in @slots().filter(slot => row.has(slot)) {
+    room_above = @room_above(slot)
     for line in @lines {
       if line.slot != slot { continue }
-      excess = @excess(line, baseline)
+      excess = @excess(line, room_above)
       if excess.above + excess.below + excess.width == 0 { continue }
       edit culprit = found.get_or_insert((slot, line.key), Culprit { slot, key: line.key, excess })
       culprit.excess.above = max(culprit.excess.above, excess.above)
@@ -391,7 +413,7 @@ test "every answer matches the model, however the lines arrive" (seed: u32, extr
 }
 
 test "sharing a row never hides a culprit, or makes its excess look smaller" (seed: u32) {
-  portal = if each(false, true) { untidy_portal(seed) } else { any_portal(seed) }
+  portal = each(mixed_row(seed), any_portal(seed), untidy_portal(seed))
   plan = portal.catalog().recommend()
   for slot, alone in Portal { ..portal, rows: [] }.catalog().recommend() {
     for culprit in alone.culprits {
@@ -405,6 +427,75 @@ test "sharing a row never hides a culprit, or makes its excess look smaller" (se
     }
   }
 }
+
+// One row of large and small components, whose designs hold most of their strings. In the other
+// portals, a row of different designs seldom keeps them.
+fn mixed_row(seed: u32) -> Portal {
+  var rng = random.new(seed)
+  components = List.filled_by(3, number => {
+    font_size = rng.between(4, 24)
+    baseline = rng.between(font_size / 2, font_size)
+    design = Setting { font_size, baseline, line_height: baseline + rng.below(20) }
+    Component {
+      name: "part {number}",
+      design,
+      min_font_size: font_size - rng.below(3),
+      max_line_height: design.line_height + rng.below(10),
+    }
+  })
+
+  var portal = Portal { components, lines: [], rows: [] }
+  row = rng.sample(portal.slots(), rng.between(2, 4))
+  portal.rows = [row]
+  for slot in row {
+    design = portal.component(slot).design
+    for _ in 0..rng.below(4) {
+      units_per_em = [design.font_size, 1000, 2048, 65_535][rng.below(4)]
+      edges = [design.baseline, design.line_height - design.baseline].map(room => {
+        i32(rng.between(0, (room + 1) * units_per_em / design.font_size))
+      })
+
+      glyph = InkBox { left: 0, bottom: -edges[1], right: 1, top: edges[0] }
+      portal.lines.push(Line { slot, key: "{rng.below(4)}", units_per_em, glyphs: [glyph] })
+    }
+  }
+
+  portal
+}
+
+// Whether each of these slots gets its design's font size and line height.
+fn Portal.keeps_designs(self, plan: Map<Slot, Advice>, slots: [Slot]) -> Bool {
+  slots.all(slot => {
+    design = @component(slot).design
+    setting_for(plan, slot) is some(setting)
+      and (setting.font_size, setting.line_height) == (design.font_size, design.line_height)
+  })
+}
+
+test "a row of large and small components matches the model" (seed: u32) {
+  expect_plain_culprits(mixed_row(seed))
+}
+
+test "a row that keeps its designs names only the strings that they clip" (seed: u32) {
+  portal = each(mixed_row(seed), any_portal(seed), untidy_portal(seed))
+  plan = portal.catalog().recommend()
+  for slot, advice in plan {
+    if not portal.keeps_designs(plan, portal.row_of(slot)) { continue }
+    for culprit in advice.culprits {
+      design = portal.component(culprit.slot).design
+      expect portal.lines.any(line => line.belongs_to(culprit) and portal.clips(line, design))
+    }
+  }
+}
+
+test "without the named strings, every slot keeps its design" (seed: u32) {
+  var portal = each(mixed_row(seed), any_portal(seed), untidy_portal(seed))
+  culprits = portal.catalog().recommend().values().flat_map(advice => advice.culprits.value)
+  portal.lines.retain(line => not culprits.any(culprit => line.belongs_to(culprit)))
+  expect portal.keeps_designs(portal.catalog().recommend(), portal.slots())
+}
+
+fn Line.belongs_to(self, culprit: Culprit) -> Bool { @slot == culprit.slot and @key == culprit.key }
 
 test "culprits match the model at any font size" (seed: u32, font_size: lineheights.FontSize) {
   var portal = untidy_portal(seed)
