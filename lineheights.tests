@@ -172,10 +172,10 @@ test "a string that its own design clips is still named beside a smaller compone
   catalog.add_line(title, "stacked", 1000, [glyph(-600, 550)])
   expect culprits_of(catalog, title) == ["te stacked 0 6 0"]
 
-  // The plain string is named now too, since it pushes the button's baseline down.
+  // The plain string is named now too, since it's taller than the button's whole line.
   catalog.share_row([title, telugu])
   expect verdict_of(catalog, title) == fits(24, 21, 36)
-  expect culprits_of(catalog, title) == ["te plain 7 0 0", "te stacked 0 6 0"]
+  expect culprits_of(catalog, title) == ["te stacked 0 6 0", "te plain 1 0 0"]
 }
 
 test "a string that wraps is named once" {

@@ -59,15 +59,14 @@ spec fn is_deep_enough(members: [read Translation], baseline: Int) -> Bool {
   every member in members { member.fits_above(baseline) }
 }
 
-// The culprits are judged on the lowest baseline that every member allows.
+// The culprits are judged by how far down the row allows its baseline to go.
 pub spec fn names_culprits(answer: Advice, members: [read Translation], keys: [Text]) -> Bool {
   named = answer.culprits.value
   culprits.is_worst_first(named)
     and culprits.are_fair(named, members, keys)
     and culprits.are_enough(named, members, keys)
     and any baseline: Pixels {
-      (every member in members { member.allows(baseline) })
-        and (any member in members { not member.allows(baseline + 1) })
+      culprits.is_last_allowed(baseline, members)
         and culprits.are_exact(named, members, baseline, keys)
     }
 }
@@ -86,9 +85,17 @@ pub fn for_row(members: [read Translation], keys: Names) -> List<Advice> {
   proved require every member in members { member.has_keys_below(keys.all.size) }
   claim suits_row(result, members, keys.all)
 
-  baseline = row.design_baseline(members.map(member => member.cell()))
+  baseline = row.allowed_baseline(members.map(member => member.cell()))
+  prove every member in members {
+    member.allows(baseline)
+      and member.allows(baseline + 1) == (baseline < member.cell().allowed_baseline())
+  } by {
+    translation.allowance_is_exact(member, baseline)
+    translation.allowance_is_exact(member, baseline + 1)
+  }
 
   named = Frozen.of(culprits.of_row(members, baseline, keys))
+  proof culprits.take_the_room(named.value, members, baseline, keys.all)
   verdicts(members).map(verdict => Advice { verdict, culprits: named })
 }
 

@@ -39,6 +39,13 @@ pub spec fn Cell.can_use(self, baseline: Int) -> Bool {
     and if @component.max_width is some(room) { @reach.width.is_within(room, size) }
 }
 
+// Returns how far down the baseline can go before the design's line has to grow. The design's own
+// baseline is allowed even if the ink is too deep for it.
+pub fn Cell.allowed_baseline(self) -> Pixels {
+  design = @component.design
+  max(design.baseline, design.line_height - @reach.below.pixels(design.font_size))
+}
+
 // Returns the setting on this baseline that has the largest text, and then the shortest line.
 pub fn Cell.setting_on(self, baseline: Pixels) -> Setting? {
   claim (result is not none) == @can_use(baseline)

@@ -1,5 +1,7 @@
 // Finds the strings of a row that its design would clip, and ranks them.
 
+part proofs/culprits
+
 import ./cell { Setting }
 import ./line { Excess }
 import ./names { Names }
@@ -7,13 +9,19 @@ import ./translation { Slot, Translation }
 import ./units { Pixels }
 
 // A string that forces extra room, and by how much its component's design would clip it. On a
-// shared row, the room above the baseline is the least that any of the row's designs has.
+// shared row, the room above the baseline is also no more than the row allows.
 pub data Culprit { slot: Slot, key: Text, excess: Excess }
 
 // A culprit with numbers in place of its names, which is much cheaper to merge and sort.
 data Suspect { member: Size, key: Size, excess: Excess }
 
-// Whether these are exactly the strings that their designs or the row's baseline would clip.
+// Whether a row allows its baseline to go this far down, and no further.
+pub spec fn is_last_allowed(baseline: Pixels, members: [read Translation]) -> Bool {
+  (every member in members { member.allows(baseline) })
+    and any member in members { not member.allows(baseline + 1) }
+}
+
+// Whether these are exactly the strings that their designs or the allowed baseline would clip.
 pub spec fn are_exact(
   culprits: [Culprit],
   members: [read Translation],
@@ -55,15 +63,22 @@ pub spec fn are_fair(culprits: [Culprit], members: [read Translation], keys: [Te
 // Whether all the row's other strings fit on one baseline, at their designs' font sizes and line
 // heights.
 pub spec fn are_enough(culprits: [Culprit], members: [read Translation], keys: [Text]) -> Bool {
-  any baseline: Pixels {
-    every member in members {
-      design = member.component.design
-      baseline <= design.line_height and every line in member.lines {
-        line.is_inside(Setting { ..design, baseline }, member.component.max_width)
-          or any culprit in culprits {
-            culprit.slot == member.slot and keys.get(line.key) == culprit.key
-          }
-      }
+  any baseline: Pixels { others_fit(culprits, members, baseline, keys) }
+}
+
+spec fn others_fit(
+  culprits: [Culprit],
+  members: [read Translation],
+  baseline: Pixels,
+  keys: [Text],
+) -> Bool {
+  every member in members {
+    design = member.component.design
+    baseline <= design.line_height and every line in member.lines {
+      line.is_inside(Setting { ..design, baseline }, member.component.max_width)
+        or any culprit in culprits {
+          culprit.slot == member.slot and keys.get(line.key) == culprit.key
+        }
     }
   }
 }
@@ -79,7 +94,6 @@ spec fn has_suspect(suspects: [Suspect], member: Int, key: Int) -> Bool {
 // Returns the culprits worst first. A string that wraps has several lines with one key. It's named
 // once, with the worst of each side.
 pub fn of_row(members: [read Translation], baseline: Pixels, keys: Names) -> List<Culprit> {
-  proved require every member in members { baseline <= member.component.design.baseline }
   proved require every member in members { member.has_keys_below(keys.all.size) }
   claim are_exact(result, members, baseline, keys.all)
   claim is_worst_first(result)
@@ -130,7 +144,6 @@ spec fn are_suspects(suspects: [Suspect], members: [read Translation], baseline:
 }
 
 fn add_suspects(edit suspects: List<Suspect>, number: Size, member: Translation, baseline: Pixels) {
-  proved require baseline <= member.component.design.baseline
   claim (old suspects).is_prefix_of(suspects)
   claim every suspect in suspects[old suspects.size..] {
     suspect.member == number and member.clips(suspect.key, baseline)

@@ -14,12 +14,21 @@ Cost is Ordered
 
 // The baseline that a row keeps if it can. Where designs differ it's the one nearest the top, since
 // that is inside every cell's line box.
-pub fn design_baseline(cells: [Cell]) -> Pixels {
+fn design_baseline(cells: [Cell]) -> Pixels {
   require not cells.is_empty()
   claim every cell in cells { result <= cell.component.design.baseline }
   claim any cell in cells { result == cell.component.design.baseline }
 
   cells.map(cell => cell.component.design.baseline).min() else panic("a row has a cell")
+}
+
+// Returns how far down all the cells let the baseline go. Taller ink takes room from one of them.
+pub fn allowed_baseline(cells: [Cell]) -> Pixels {
+  require not cells.is_empty()
+  claim every cell in cells { result <= cell.allowed_baseline() }
+  claim any cell in cells { result == cell.allowed_baseline() }
+
+  cells.map(cell => cell.allowed_baseline()).min() else panic("a row has a cell")
 }
 
 // Returns the best setting for each cell, in order, or none if no baseline suits them all.

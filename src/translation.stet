@@ -319,7 +319,7 @@ pub spec fn Translation.allows(self, baseline: Int) -> Bool {
     or (room >= 0 and every line in @lines { line.fits_below(room, design.font_size) })
 }
 
-// Whether a line with this key is clipped by its own design, or is too tall for the row's baseline.
+// Whether a line with this key is clipped by its own design, or is taller than its row allows.
 pub spec fn Translation.clips(self, key: Int, baseline: Pixels) -> Bool {
   design = @component.design
   any line in @lines {
@@ -329,18 +329,16 @@ pub spec fn Translation.clips(self, key: Int, baseline: Pixels) -> Bool {
   }
 }
 
-// The design, with its top edge lowered until it has the row's baseline. Moving the baseline up
-// instead would add room underneath, and hide the strings that the design clips there.
-inline fn Translation.trimmed_design(self, baseline: Pixels) -> Setting {
-  proved require baseline <= @component.design.baseline
-
+// The design, with its top edge lowered if it has more room above than its row allows. Moving the
+// baseline up instead would add room underneath, and hide the strings that the design clips there.
+inline fn Translation.trimmed_design(self, allowed: Pixels) -> Setting {
   design = @component.design
+  baseline = min(design.baseline, allowed)
   Setting { ..design, baseline, line_height: baseline + design.line_height - design.baseline }
 }
 
-// Returns the records of the lines that are culprits on a row's baseline, in order.
+// Returns the records of the lines that are culprits on a row that allows this baseline, in order.
 pub fn Translation.clipped_lines(self, baseline: Pixels) -> List<Record> {
-  require baseline <= @component.design.baseline
   claim every key: Size {
     @clips(key, baseline) == any record in result { record.key == key }
   }
@@ -361,9 +359,9 @@ pub fn Translation.clipped_lines(self, baseline: Pixels) -> List<Record> {
 
 pub spec fn Translation.has_font(self, font: Size) -> Bool { font < @fonts.size }
 
-// Returns how much more room a line needs than its design and its row's baseline give it.
+// Returns how much more room a line needs than its design and its row allow.
 pub inline fn Translation.excess(self, record: Record, baseline: Pixels) -> Excess {
-  proved require @has_font(record.font), baseline <= @component.design.baseline
+  proved require @has_font(record.font)
 
   record.excess(@trimmed_design(baseline), @fonts.key_at(record.font))
 }

@@ -31,6 +31,13 @@ pub proof fn cell_is_exact(member: Translation, setting: Setting) {
   reach_is_exact(member, member.component.max_width else 0, setting.font_size)
 }
 
+pub proof fn allowance_is_exact(member: Translation, baseline: Int) {
+  claim member.allows(baseline) == (baseline <= member.cell().allowed_baseline())
+
+  design = member.component.design
+  reach_is_exact(member, max(design.line_height - baseline, 0), design.font_size)
+}
+
 proof fn glyphs_come_from_lines(lines: [Line], units_per_em: Int) {
   spec glyphs = glyphs_in(lines, units_per_em)
   claim every glyph in glyphs {
