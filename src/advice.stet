@@ -91,7 +91,6 @@ pub fn for_row(members: [read Translation], keys: Names) -> List<Advice> {
       and member.allows(baseline + 1) == (baseline < member.cell().allowed_baseline())
   } by {
     translation.allowance_is_exact(member, baseline)
-    translation.allowance_is_exact(member, baseline + 1)
   }
 
   named = Frozen.of(culprits.of_row(members, baseline, keys))
