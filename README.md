@@ -48,7 +48,7 @@ A *slot* is one language in one component.
 | `ink_bounds(glyphs)` | Returns the box around one line's ink, or none if it has no ink. |
 | `Catalog(languages, components)` | Makes a slot for every pair. Fails with `DuplicateSlot` if a repeated name would make a slot twice. |
 | `add_line(slot, key, units_per_em, glyphs)` | Measures a line. Add each line of a wrapped string under the same key. |
-| `share_row(slots)` | Gives the slots one baseline. Rows with a slot in common become one. |
+| `share_row(slots)` | Gives any set of slots one baseline. Their line boxes start at the same top edge. Rows with a slot in common become one. |
 | `ink_bounds(slot)` | Returns the box around all the slot's ink, for each `units_per_em` in use. |
 | `count_overflows(slot, candidates)` | Counts the lines and glyphs that each `Setting` would clip at the top or bottom. |
 | `recommend()` | Returns `Advice` for every slot. |
@@ -58,7 +58,8 @@ A call fails with `UnknownSlot`, and changes nothing, if the catalog has no such
 ## Units
 - **Glyph boxes** are in whole font units, as 32-bit numbers. The line starts at x = 0, the baseline is y = 0, and **y grows upward**. Use `InkBox.from_edges` on outside data, since it returns none for a box that's inside out. Lines may differ in `units_per_em`, but if one line mixes fonts, scale its boxes to one em and round outward.
 - **Settings and limits** are in whole pixels, up to 65,535. The baseline is measured down from the top of the line box. For finer steps, give them all in a smaller unit, such as quarter pixels. Hinting and effects such as shadows aren't allowed for unless your boxes include them.
-- **`max_width`** is optional. A line's width covers its ink and its start. If ink hangs to the left of the start, there's room for it, but you have to move that line right by as much. `ink_bounds(glyphs)` of that line says how far. If you round the move up to a whole pixel, give a `max_width` that's one less.
+- **`max_line_height`** is for one line, so divide a taller box among its lines.
+- **`max_width`** is optional. A line's width covers its ink and its start. A setting has no indent, so you place each line sideways. If ink hangs to the left of the start, there's room for it, but you have to move that line right by as much. `ink_bounds(glyphs)` of that line says how far. If you round the move up to a whole pixel, give a `max_width` that's one less.
 
 ## How a setting is chosen
 The font size stays between `min_font_size` and the design's, and the line height between the design's and `max_line_height`. Of all the settings that clip nothing, a row gets those with:
@@ -66,9 +67,18 @@ The font size stays between `min_font_size` and the design's, and the line heigh
 2. then the least total line height;
 3. then the baseline nearest the design's.
 
-If there are none, every slot of that row gets `:needs`, with the least `max_line_height` and `max_width` that it takes for the row to fit. Raise the limits that are lower than those. A figure can be over 65,535, as when `units_per_em` is far too small, and no limit can be raised that far.
+If there are none, every slot of that row gets `:needs`, with the least `max_line_height` and `max_width` that it takes for the row to fit. Raise the limits that are lower than those. A figure can be over 65,535, as when `units_per_em` is far too small, and no limit can be raised that far. Other rows still get their settings.
 
-The `culprits` are the strings of the slot's row that their component's design would clip, worst first. Each one's `excess` gives the pixels that it lacks above, below and across. If a row's designs have different baselines, the room above is measured from the one nearest the top, since a taller string pushes that one down. So beside a small badge, every string of a large heading may be named.
+## Which strings are named
+The `culprits` are the strings of the slot's row that pass their room on some side, worst first. Each one's `excess` gives the pixels by which it does so above, below and across. It's all measured at the designs' font sizes, with ink rounded outward to whole pixels.
+- A slot *allows* the baseline to go down as far as its design's line height, less the depth of its deepest ink. With no ink below the baseline, that's its whole line height. It always allows at least its design's baseline, even if its ink is too deep for that.
+- A row allows the least that any of its slots does.
+- A string's room above is its own design's baseline, or what its row allows, whichever is less.
+- Its room below and across is its own design's. So if a Hindi string lowers the row's baseline, and a Telugu string that fitted then needs a taller line, only the Hindi one is named.
+
+Say that a heading with a baseline of 21 shares a row with a badge that has a baseline of 14 in a line of 22. If the badge's ink is 3 pixels deep, it allows 19. A heading string that's 18 pixels tall isn't named, and one that's 21 is named with an excess of 2.
+
+Beside a neighbor with little or no room to spare, ordinary strings are still named, since they do make that neighbor grow. If the badge also has a string that's 10 pixels deep, it allows only 14, and the 18-pixel string is named with an excess of 4.
 
 ## What's proved
 These are claims on the public calls in lineheights.stet. They go by the glyphs, keys and rows that you supplied, in exact arithmetic, and cover the vector code.
@@ -78,7 +88,9 @@ These are claims on the public calls in lineheights.stet. They go by the glyphs,
 - **Every slot gets advice, and a recommended setting clips none of its glyphs at the top or bottom.** Its font size and line height are within the component's limits, and no line is wider than `max_width`. Keeping a line inside that width, and finding room for all the lines of a wrapped string, are up to you.
 - **A row has one baseline.** `share_row` joins the rows of the slots that you named, and no others. Either all of a row's slots fit on the same baseline, or none of them fits.
 - **A row is only refused if it can't fit,** so that no baseline has a safe setting for all its slots. Each slot's figures in `:needs` then hold its smallest text, on a baseline that's deep enough for the whole row, and no lower figure would.
-- **Every string that its design clips is a culprit.** So is one that's too tall for the baseline of another design on its row, and no others are. They're in order of the excess that they report.
+- **Every string that its design clips is a culprit.** So is one that's taller than its row allows, and no others are. They're in order of the excess that they report.
+- **A row that keeps its designs' font sizes and line heights names only the strings that those designs clip.**
+- **The strings that aren't named need no extra room.** All those of a row would fit on one baseline, at their designs' font sizes and line heights. That they'd then be given those sizes is only tested.
 - **No index, sum or conversion in the package can panic.** It has three deliberate panics, at sizes that no machine has the memory for: 2^32 slots, 2^32 pages of glyphs, and 2^63 glyphs in a slot.
 
 The proofs are about calls that return, so they don't cover running out of memory or time. They take Stet's own libraries to do what they claim, including that parallel work gives a plain loop's result.
@@ -86,6 +98,7 @@ The proofs are about calls that return, so they don't cover running out of memor
 ## What's only tested
 These are checked on small random portals, against a model that tries every setting on every glyph (tests/model.tests):
 - That a row gets the *best* of its safe settings, as described above, and so keeps a design that clips nothing.
+- That every slot keeps its design's font size and line height once the named strings are left out.
 - That a row fits once its limits are raised to the figures in `:needs`.
 - The pixels in each culprit's `excess`, that a wrapped string is named only once, and the order of ties.
 
