@@ -30,6 +30,7 @@ pub type Overflows = translation.Overflows
 pub type Advice = advice.Advice
 pub type Verdict = advice.Verdict
 pub type Limits = advice.Limits
+pub type LongestString = advice.LongestString
 pub type Culprit = culprits.Culprit
 pub type Excess = line.Excess
 

@@ -12,9 +12,16 @@ pub data Limits { line_height: Int, width: Int }
 
 pub type Verdict = fits(Setting) | needs(Limits)
 
+// The slot's own string with the most lines, which is the one to shorten for more room.
+pub data LongestString { key: Text, lines: Size }
+
 // The culprits are those of the slot's whole row, worst first, since a string in one language can
 // move the baseline of another.
-pub data Advice { verdict: Verdict, culprits: Frozen<List<Culprit>> }
+pub data Advice {
+  verdict: Verdict,
+  culprits: Frozen<List<Culprit>>,
+  longest: LongestString? = none,  // Given if the slot has a max_height and a string.
+}
 
 // A setting has to be safe. A row that can fit is never refused, and one that can't isn't asked for
 // more than it takes.
@@ -85,7 +92,8 @@ pub fn for_row(members: [read Translation], keys: Names) -> List<Advice> {
   proved require every member in members { member.has_keys_below(keys.all.size) }
   claim suits_row(result, members, keys.all)
 
-  baseline = row.allowed_baseline(members.map(member => member.cell()))
+  cells = members.map(member => member.cell())
+  baseline = row.allowed_baseline(cells)
   prove every member in members {
     member.allows(baseline)
       and member.allows(baseline + 1) == (baseline < member.cell().allowed_baseline())
@@ -95,17 +103,25 @@ pub fn for_row(members: [read Translation], keys: Names) -> List<Advice> {
 
   named = Frozen.of(culprits.of_row(members, baseline, keys))
   proof culprits.take_the_room(named.value, members, baseline, keys.all)
-  verdicts(members).map(verdict => Advice { verdict, culprits: named })
+  judged = verdicts(members, cells)
+  List.filled_by(members.size, i => Advice {
+    verdict: judged[i],
+    culprits: named,
+    longest: cells[i].longest.map(tally => LongestString {
+      key: keys.text_of(tally.key),
+      lines: tally.lines,
+    }),
+  })
 }
 
 // Either all the members of a row fit, or none does.
-fn verdicts(members: [read Translation]) -> List<Verdict> {
-  require not members.is_empty()
+fn verdicts(members: [read Translation], cells: [Cell]) -> List<Verdict> {
+  require not members.is_empty(), cells.size == members.size
+  proved require every i, member in members { cells[i] == member.cell() }
   claim result.size == members.size
   claim every i, verdict in result { is_right(verdict, members[i], members) }
   claim every verdict in result { verdict.lines_up_with(result[0]) }
 
-  cells = members.map(member => member.cell())
   prove every i in 0..members.size {
     every setting: Setting { cells[i].accepts(setting) == members[i].is_safe(setting) }
   } by {

@@ -1,5 +1,6 @@
 // Fits one language's text into one component, on a baseline that has already been chosen.
 
+import ./strings { Tally }
 import ./units { FontSize, Pixels, Reach }
 
 // How to set a line of text. The baseline is measured down from the top of the line box.
@@ -13,10 +14,15 @@ pub data Component {
   min_font_size: FontSize,
   max_line_height: Pixels,
   max_width: Pixels? = none,
-} where min_font_size <= design.font_size and design.line_height <= max_line_height
+  max_height: Pixels? = none,  // For all the lines of one string.
+}
+  where min_font_size <= design.font_size
+    and design.line_height <= max_line_height
+    and if max_height is some(room) { design.line_height <= room }
 
-// A component, with the reach of all that it shows in one language.
-pub data Cell { component: Component, reach: Reach }
+// A component, with the reach of all that it shows in one language. Its longest string is only
+// known if it has a max_height.
+pub data Cell { component: Component, reach: Reach, longest: Tally? = none }
 
 pub spec fn Component.allows(self, setting: Setting) -> Bool {
   @min_font_size <= setting.font_size <= @design.font_size

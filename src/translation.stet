@@ -9,6 +9,7 @@ import ./line { Excess, Line, Record }
 import ./planes { Gauge, Room, Store }
 import ./records { Records }
 import ./spans { Spans }
+import ./strings { Strings }
 import ./units { FontUnits, Length, Pixels, Reach, UnitsPerEm }
 
 // Names one language in one component.
@@ -60,6 +61,7 @@ pub type Translation {
   fonts: Map<UnitsPerEm, FontInk> = Map(),
   last_font: Size = 0,
   records: Records = Records(),
+  pub readonly strings: Strings = Strings(),  // This stays empty if there's no max_height.
   pub readonly lines: ProofOnly<List<Line>> = proof_only([]),
 }
   claim every line in @lines {
@@ -93,6 +95,8 @@ pub inline fn Translation.add_line(
   claim @has_added(old self, key, units_per_em, glyphs)
   claim store.extends(old store) and if (old self).is_in(old store) { @is_in(store) }
 
+  if @component.max_height is not none { @strings.add_line(key) }
+
   proof has_no_glyphs(@lines, units_per_em)
   if @last_font >= @fonts.size or @fonts.key_at(@last_font) != units_per_em {
     @last_font = find_font(edit @fonts, units_per_em, glyphs) else return
@@ -101,7 +105,7 @@ pub inline fn Translation.add_line(
   edit font = @fonts.value_at(@last_font)
   found = font.glyphs.add(edit store, glyphs)
   proof still_in(old store, store, old self)
-  bounds = found else return  // A blank line needs no room.
+  bounds = found else return  // A blank line has no ink to keep.
   line = Line(key, bounds, units_per_em, glyphs)
   font.bounds = font.bounds.union(bounds)
   font.widest = max(font.widest, line.reach().width.units)
@@ -150,7 +154,7 @@ pub fn Translation.cell(self) -> Cell {
     reach = reach.union(font.reach(units_per_em))
   }
 
-  Cell { component: @component, reach }
+  Cell { component: @component, reach, longest: @strings.longest() }
 }
 
 // Each side of the reach is nothing, or else is that of a line.

@@ -3,8 +3,9 @@
 # `spec fn`, then `stet check --fix` exports that type too, with all of its methods.
 set -eu
 
-expected="Advice Catalog Component Culprit DuplicateSlot Excess FontSize InkBox Limits Overflows"
-expected="$expected Pixels Setting Slot UnitsPerEm UnknownSlot Verdict ink_bounds"
+expected="Advice Catalog Component Culprit DuplicateSlot Excess FontSize InkBox Limits"
+expected="$expected LongestString Overflows Pixels Setting Slot UnitsPerEm UnknownSlot Verdict"
+expected="$expected ink_bounds"
 found=$(stet doc lineheights.stet | sed -n 's/^lineheights has: //p')
 
 if [ "$found" != "$expected" ]; then

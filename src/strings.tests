@@ -1,0 +1,10 @@
+test "tallies match a plain count, in the order of first lines" (numbers: List<u8>) {
+  keys: List<Size> = numbers.map(number => Size(number % 8))
+  added = each(keys, keys.sorted())
+  var strings = Strings()
+  for key in added { strings.add_line(key) }
+
+  expected = Set.of(added).keys().map(key => Tally { key, lines: added.count(each => each == key) })
+  expect strings.tallies() == expected
+  expect strings.longest() == expected.sorted_by(tally => -tally.lines).first()
+}
