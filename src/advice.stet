@@ -7,8 +7,9 @@ import ./row
 import ./translation { Slot, Translation }
 import ./units { Pixels }
 
-// The least max_line_height and max_width, in pixels, that a slot needs for its row to fit.
-pub data Limits { line_height: Int, width: Int }
+// The least max_line_height, max_width and max_height, in pixels, that a slot needs for its row to
+// fit. The height is only given if the slot has a max_height, and can be too large for an Int.
+pub data Limits { line_height: Int, width: Int, height: i128? = none }
 
 pub type Verdict = fits(Setting) | needs(Limits)
 
@@ -144,9 +145,12 @@ fn verdicts(members: [read Translation], cells: [Cell]) -> List<Verdict> {
 
 fn least_limits(cell: Cell, baseline: Size) -> Limits {
   size = cell.component.min_font_size
+  line_height = baseline + cell.reach.below.pixels(size)
+  height = i128(cell.line_count()) * max(line_height, cell.component.design.line_height)
   Limits {
-    line_height: baseline + cell.reach.below.pixels(size),
+    line_height,
     width: cell.reach.width.pixels(size),
+    height: if cell.component.max_height is none { none } else { height },
   }
 }
 

@@ -1,6 +1,6 @@
 // Fits one language's text into one component, on a baseline that has already been chosen.
 
-import ./strings { Tally }
+import ./strings { LineCount, Tally }
 import ./units { FontSize, Pixels, Reach }
 
 // How to set a line of text. The baseline is measured down from the top of the line box.
@@ -29,9 +29,28 @@ pub spec fn Component.allows(self, setting: Setting) -> Bool {
     and @design.line_height <= setting.line_height <= @max_line_height
 }
 
+// How many lines there has to be room for.
+pub fn Cell.line_count(self) -> LineCount { @longest?.lines else 1 }
+
+spec fn Cell.has_room_for(self, line_height: Int) -> Bool {
+  if @component.max_height is some(room) { @line_count() * line_height <= room }
+}
+
+// Returns the greatest line height within the limits. It may be less than the design's.
+fn Cell.tallest_line(self) -> Pixels {
+  claim every line_height: Pixels {
+    (line_height <= result)
+      == (line_height <= @component.max_line_height and @has_room_for(line_height))
+  }
+
+  room = @component.max_height else return @component.max_line_height
+  min(@component.max_line_height, room / @line_count())
+}
+
 // Whether a setting keeps to the component's limits, and clips nothing.
 pub spec fn Cell.accepts(self, setting: Setting) -> Bool {
   @component.allows(setting)
+    and @has_room_for(setting.line_height)
     and @reach.above.is_within(setting.baseline, setting.font_size)
     and @reach.below.is_within(setting.line_height - setting.baseline, setting.font_size)
     and if @component.max_width is some(room) { @reach.width.is_within(room, setting.font_size) }
@@ -40,8 +59,9 @@ pub spec fn Cell.accepts(self, setting: Setting) -> Bool {
 // Whether the smallest text fits the tallest line on this baseline.
 pub spec fn Cell.can_use(self, baseline: Int) -> Bool {
   size = @component.min_font_size
-  @reach.above.is_within(baseline, size)
-    and @reach.below.is_within(@component.max_line_height - baseline, size)
+  @component.design.line_height <= @tallest_line()
+    and @reach.above.is_within(baseline, size)
+    and @reach.below.is_within(@tallest_line() - baseline, size)
     and if @component.max_width is some(room) { @reach.width.is_within(room, size) }
 }
 
@@ -63,7 +83,10 @@ pub fn Cell.setting_on(self, baseline: Pixels) -> Setting? {
   }
 
   design = @component.design
-  room_below = try Pixels.of(@component.max_line_height - baseline)
+  tallest = @tallest_line()
+  if tallest < design.line_height { return none }
+
+  room_below = try Pixels.of(tallest - baseline)
   var font_size = min(
     @reach.above.largest_size(baseline, design.font_size),
     @reach.below.largest_size(room_below, design.font_size),

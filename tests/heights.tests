@@ -1,6 +1,8 @@
 // Fits wrapped strings into a card that's three lines of 20 pixels tall.
 
-import lineheights { Advice, Catalog, Component, InkBox, LongestString, Pixels, Setting, Slot }
+import lineheights {
+  Advice, Catalog, Component, InkBox, Limits, LongestString, Pixels, Setting, Slot, Verdict,
+}
 import sim
 import tasks
 
@@ -10,6 +12,7 @@ const tamil = Slot("ta", "card")
 
 const plain = InkBox { left: 0, bottom: -200, right: 500, top: 750 }
 const marked = InkBox { left: 0, bottom: -350, right: 500, top: 1000 }
+const tall = InkBox { left: 0, bottom: -200, right: 500, top: 1100 }
 const space = InkBox { left: 0, bottom: 0, right: 0, top: 0 }
 
 fn card(max_height: Pixels?) -> Component {
@@ -25,6 +28,14 @@ fn add(edit catalog: Catalog, slot: Slot, key: Str, glyphs: [InkBox]) {
 
 fn advice_for(catalog: Catalog, slot: Slot) -> Advice {
   catalog.recommend().get(slot) else panic("every slot has advice")
+}
+
+fn fits(font_size: Int, baseline: Int, line_height: Int) -> Verdict {
+  :fits(Setting { font_size, baseline, line_height })
+}
+
+fn needs(line_height: Int, width: Int, height: i128?) -> Verdict {
+  :needs(Limits { line_height, width, height })
 }
 
 fn longest(key: Str, lines: Size) -> LongestString { LongestString { key, lines } }
@@ -53,4 +64,125 @@ test "of equals, the longest string is the one that its own slot started first" 
   catalog.share_row([hindi, tamil])
   expect advice_for(catalog, tamil).longest == longest("late", 2)
   expect advice_for(catalog, hindi).longest == longest("early", 1)
+}
+
+test "each language's lines get as much room as its longest string leaves" {
+  (max_height, verdict) =
+    each((60, fits(14, 15, 20)), (65, fits(15, 15, 21)), (66, fits(16, 16, 22)))
+  var catalog = cards(max_height)
+  add(edit catalog, hindi, "note", [marked; 2])
+  add(edit catalog, tamil, "note", [marked; 3])
+  expect advice_for(catalog, hindi).verdict == fits(16, 16, 22)
+  expect advice_for(catalog, tamil).verdict == verdict
+  expect advice_for(catalog, hindi).longest == longest("note", 2)
+  expect advice_for(catalog, tamil).longest == longest("note", 3)
+}
+
+fn with_terms(max_height: Pixels?) -> Catalog {
+  var catalog = cards(max_height)
+  add(edit catalog, tamil, "ok", [plain])
+  add(edit catalog, tamil, "terms", [plain; 4])
+  catalog
+}
+
+test "a string with too many lines says what height it needs" {
+  catalog = with_terms(60)
+  expect advice_for(catalog, tamil).verdict == needs(14, 7, 80)
+  expect advice_for(catalog, tamil).longest == longest("terms", 4)
+  expect advice_for(catalog, hindi).verdict == fits(16, 15, 20)
+  expect advice_for(catalog, hindi).longest is none
+}
+
+test "a string may be just as tall as the limit, and any height if there's none" {
+  for advice in [advice_for(with_terms(80), tamil), advice_for(with_terms(none), tamil)] {
+    expect advice.verdict == fits(16, 15, 20) and advice.culprits.is_empty()
+  }
+
+  expect advice_for(with_terms(none), tamil).longest is none
+}
+
+test "a string's lines count in any order and any font, blank or not" {
+  var catalog = cards()
+  add(edit catalog, tamil, "terms", [plain])
+  add(edit catalog, tamil, "ok", [plain])
+  catalog.add_line(tamil, "terms", 1000, [])
+  add(edit catalog, tamil, "terms", [space])
+  catalog.add_line(tamil, "terms", 2000, [InkBox { left: 0, bottom: -400, right: 1000, top: 1500 }])
+  expect advice_for(catalog, tamil) == advice_for(with_terms(60), tamil)
+}
+
+test "a string of nothing but blank lines takes room" {
+  var catalog = cards()
+  for _ in 0..4 { catalog.add_line(hindi, "gap", 1000, []) }
+  expect advice_for(catalog, hindi).verdict == needs(0, 0, 80)
+  expect catalog.ink_bounds(hindi).is_empty()
+}
+
+test "one slot's long string can make its neighbor's text shrink" {
+  (lines, verdict) = each((3, fits(15, 17, 20)), (2, fits(16, 18, 22)))
+  var catalog = cards()
+  catalog.share_row([hindi, tamil])
+  add(edit catalog, hindi, "title", [tall])
+  add(edit catalog, tamil, "note", List.filled(lines, plain))
+  expect advice_for(catalog, each(hindi, tamil)).verdict == verdict
+}
+
+const hindi_badge = Slot("hi", "badge")
+
+// A card with a tall title, on a row with a badge that has no strings.
+fn beside_badge(card_height: Pixels?, badge_height: Pixels) -> Catalog {
+  badge = Component {
+    name: "badge",
+    design: Setting { font_size: 12, baseline: 14, line_height: 16 },
+    min_font_size: 12,
+    max_line_height: 30,
+    max_height: badge_height,
+  }
+
+  var catalog = Catalog(["hi"], [card(card_height), badge])
+  catalog.share_row([hindi, hindi_badge])
+  add(edit catalog, hindi, "title", [tall])
+  catalog
+}
+
+test "a slot with no strings needs room for one line" {
+  catalog = beside_badge(60, 16)
+  expect advice_for(catalog, hindi).verdict == fits(14, 16, 20)
+  expect advice_for(catalog, hindi_badge).verdict == fits(12, 16, 16)
+}
+
+test "only the slots that have a greatest height are told what height they need" {
+  var catalog = beside_badge(none, 16)
+  add(edit catalog, hindi, "taller", [InkBox { ..tall, top: 1200 }])
+  expect advice_for(catalog, hindi).verdict == needs(20, 7, none)
+  expect advice_for(catalog, hindi_badge).verdict == needs(17, 0, 17)
+}
+
+test "any number of lines fit if they have no height" {
+  flat = Component {
+    ..card(60),
+    design: Setting { ..design, baseline: 0, line_height: 0 },
+    max_height: 0,
+  }
+
+  var catalog = Catalog(["hi"], [flat])
+  add(edit catalog, hindi, "gap", [space; 5])
+  expect advice_for(catalog, hindi).verdict == fits(16, 0, 0)
+}
+
+test "the height that's needed is exact even past 64 bits" {
+  huge = Component {
+    ..card(60),
+    design: Setting { ..design, font_size: 65_535 },
+    min_font_size: 65_535,
+  }
+
+  var catalog = Catalog(["hi"], [huge])
+  glyph = InkBox { left: 0, bottom: i32.min_value(), right: 1, top: i32.max_value() }
+  catalog.add_line(hindi, "huge", 1, [glyph])
+  for _ in 1..70_000 { catalog.add_line(hindi, "huge", 1, []) }
+
+  line_height = 65_535 * ((1 << 32) - 1)
+  expect advice_for(catalog, hindi).verdict
+    == needs(line_height, 65_535, i128(line_height) * 70_000)
 }

@@ -116,12 +116,28 @@ fn Line.is_too_wide(self, font_size: Int, room: Int) -> Bool {
   xs.any(a => xs.any(b => (a - b) * font_size > room * @units_per_em))
 }
 
+// Counts the lines of the string that this line belongs to.
+fn Portal.lines_with(self, line: Line) -> Int {
+  @lines.count(other => other.slot == line.slot and other.key == line.key)
+}
+
+fn Portal.most_lines(self, slot: Slot) -> Int {
+  @lines.filter(line => line.slot == slot).map(line => @lines_with(line)).max() else 1
+}
+
+// Returns the pixels by which this line's whole string is too tall.
+fn Portal.excess_height(self, line: Line, line_height: Int) -> Int {
+  max_height = @component(line.slot).max_height else return 0
+  max(@lines_with(line) * line_height - max_height, 0)
+}
+
 // Returns the safe setting on a baseline that has the largest text, and then the shortest line.
 fn Portal.best_on(self, slot: Slot, baseline: Int) -> Setting? {
-  part = @component(slot)
+  (part, most_lines) = (@component(slot), @most_lines(slot))
   for font_size in reverse part.min_font_size..=part.design.font_size {
     for line_height in max(baseline, part.design.line_height)..=part.max_line_height {
       setting = Setting { font_size, baseline, line_height }
+      if part.max_height is some(room) and most_lines * line_height > room { continue }
       if not @lines.any(line => line.slot == slot and @clips(line, setting)) { return setting }
     }
   }
@@ -180,11 +196,12 @@ fn setting_for(plan: Map<Slot, Advice>, slot: Slot) -> Setting? {
 }
 
 test "no glyph is clipped, no text is too small, and no row is ragged" (seed: u32) {
-  portal = any_portal(seed)
+  portal = each(any_portal(seed), wrapped_portal(seed))
   plan = portal.catalog().recommend()
   for line in portal.lines {
     setting = setting_for(plan, line.slot) else continue
     expect not portal.clips(line, setting)
+    expect portal.excess_height(line, setting.line_height) == 0
     expect setting.font_size >= portal.component(line.slot).min_font_size
   }
 
@@ -195,7 +212,7 @@ test "no glyph is clipped, no text is too small, and no row is ragged" (seed: u3
 }
 
 test "each slot gets the best setting that there is" (seed: u32) {
-  expect_best_settings(any_portal(seed))
+  expect_best_settings(each(any_portal(seed), wrapped_portal(seed)))
 }
 
 // In any_portal, a row of several slots is often refused or has few baselines to choose from.
@@ -255,13 +272,14 @@ test "the culprits are exactly the strings that the design clips, alone or on it
 }
 
 test "everything fits once the limits are raised to what's needed" (seed: u32) {
-  var portal = any_portal(seed)
+  var portal = each(any_portal(seed), wrapped_portal(seed))
   for slot, advice in portal.catalog().recommend() {
     :needs(limits) = advice.verdict else continue
     for edit part in portal.components {
       if part.name != slot.component { continue }
       part.max_line_height = max(part.max_line_height, limits.line_height)
       if part.max_width is some(width) { part.max_width = max(width, limits.width) }
+      if part.max_height is some(height) { part.max_height = max(height, Int(try limits.height)) }
     }
   }
 
@@ -279,7 +297,10 @@ fn Portal.least_limits(self, slot: Slot) -> lineheights.Limits {
   size = @component(slot).min_font_size
   var width = 0
   while @lines.any(line => line.slot == slot and line.is_too_wide(size, width)) { width += 1 }
-  lineheights.Limits { line_height, width }
+
+  part = @component(slot)
+  height = @most_lines(slot) * max(line_height, part.design.line_height)
+  lineheights.Limits { line_height, width, height: part.max_height.map(_ => i128(height)) }
 }
 
 fn Portal.overflows(self, slot: Slot, baseline: Int, line_height: Int) -> Bool {
@@ -288,7 +309,7 @@ fn Portal.overflows(self, slot: Slot, baseline: Int, line_height: Int) -> Bool {
 }
 
 test "a row that can't fit is told the least limits that would do" (seed: u32) {
-  portal = if each(false, true) { untidy_portal(seed) } else { any_portal(seed) }
+  portal = each(any_portal(seed), untidy_portal(seed), wrapped_portal(seed))
   for slot, advice in portal.catalog().recommend() {
     if advice.verdict is :needs(limits) { expect limits == portal.least_limits(slot) }
   }
@@ -461,6 +482,41 @@ fn mixed_row(seed: u32) -> Portal {
   }
 
   portal
+}
+
+// One of the other portals, where most components have a greatest height of a few lines, and some
+// strings have more lines, which are copies or blank, anywhere in the order.
+fn wrapped_portal(seed: u32) -> Portal {
+  var rng = random.new(u64(seed) + 1)
+  var portal = match rng.below(3) {
+    0 => any_portal(seed)
+    1 => untidy_portal(seed)
+    else => mixed_row(seed)
+  }
+
+  for edit part in portal.components {
+    if rng.below(5) == 0 { continue }
+    part.max_height = rng.between(1, 4) * (part.design.line_height + rng.below(3)) + rng.below(2)
+  }
+
+  for _ in 0..rng.below(portal.lines.size / 2 + 2) {
+    var line = rng.choice(portal.lines) else break
+    if rng.below(2) == 0 { line.glyphs = [] }
+    portal.lines.insert(rng.below(portal.lines.size + 1), line)
+  }
+
+  portal
+}
+
+test "each slot's longest string matches the model" (seed: u32) {
+  portal = wrapped_portal(seed)
+  for slot, advice in portal.catalog().recommend() {
+    most_lines = portal.most_lines(slot)
+    first =
+      portal.lines.first_where(line => line.slot == slot and portal.lines_with(line) == most_lines)
+    expected = first.map(line => lineheights.LongestString { key: line.key, lines: most_lines })
+    expect advice.longest == if portal.component(slot).max_height is none { none } else { expected }
+  }
 }
 
 // Whether each of these slots gets its design's font size and line height.
