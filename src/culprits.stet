@@ -1,10 +1,11 @@
-// Finds the strings of a row that its design would clip, and ranks them.
+// Finds the strings of a row that its design would clip or has no room for, and ranks them.
 
 part proofs/culprits
 
 import ./cell { Setting }
 import ./line { Excess }
 import ./names { Names }
+import ./strings { Tally }
 import ./translation { Slot, Translation }
 import ./units { Pixels }
 
@@ -102,7 +103,12 @@ pub fn of_row(members: [read Translation], baseline: Pixels, keys: Names) -> Lis
   for number, member in members {
     invariant are_suspects(suspects, members[..number], baseline)
 
-    add_suspects(edit suspects, number, member, baseline)
+    tall = member.tall_strings()
+    if tall.is_empty() {
+      add_suspects(edit suspects, number, member, baseline)
+    } else {
+      suspects.append(suspects_with(tall, number, member, baseline))
+    }
   }
 
   suspects.sort_by_int(suspect => -suspect.excess.total())
@@ -156,7 +162,7 @@ fn add_suspects(edit suspects: List<Suspect>, number: Size, member: Translation,
   first = suspects.size
   var last_key = -1, is_in_order = true
   clipped = member.clipped_lines(baseline)
-  for done, record in clipped {
+  for done, placed in clipped {
     invariant if done == 0 {
       last_key == -1
     } else {
@@ -164,10 +170,10 @@ fn add_suspects(edit suspects: List<Suspect>, number: Size, member: Translation,
     }
 
     invariant every i in 0..done {
-      any j in first..suspects.size { suspects[j].key == clipped[i].key }
+      any j in first..suspects.size { suspects[j].key == clipped[i].record.key }
     }
 
-    (key, excess) = (record.key, member.excess(record, baseline))
+    (key, excess) = (placed.record.key, member.excess(placed.record, baseline))
     if key == last_key {
       edit last = suspects[suspects.size - 1]
       last.excess = last.excess.union(excess)
@@ -181,6 +187,30 @@ fn add_suspects(edit suspects: List<Suspect>, number: Size, member: Translation,
 
   // While the keys are in order, a string's lines are next to each other.
   if not is_in_order { suspects.append(merge_by_key(suspects.split_off(first))) }
+}
+
+// Returns the suspects of a slot where some strings are too tall. Every line of those counts as
+// clipped, so they go among the others by their first lines, even blank ones.
+fn suspects_with(
+  tall: [Tally],
+  number: Size,
+  member: Translation,
+  baseline: Pixels,
+) -> List<Suspect> {
+  too_tall = tall.map(tally => {
+    excess = Excess { above: 0, below: 0, width: 0, height: member.excess_height(tally) }
+    (tally.place, Suspect { member: number, key: tally.key, excess })
+  })
+
+  clipped = member.clipped_lines(baseline).map(placed => {
+    excess = member.excess(placed.record, baseline)
+    (placed.place, Suspect { member: number, key: placed.record.key, excess })
+  })
+
+  // A blank line has the same place as the next inked one, and the sort keeps it ahead.
+  var all = too_tall + clipped
+  all.sort_by_int(((place, _)) => place)
+  merge_by_key(all.map(((_, suspect)) => suspect))
 }
 
 fn merge_by_key(suspects: [Suspect]) -> List<Suspect> {

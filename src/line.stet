@@ -24,16 +24,18 @@ pub inline fn Line.new(
   Line { key, bounds, units_per_em, glyphs: proof_only(glyphs) }
 }
 
-// The whole pixels by which ink passes the top, the bottom and the width of a line box.
-pub data Excess { above: Size, below: Size, width: Size }
+// The whole pixels by which ink passes the top, the bottom and the width of a line box, and by
+// which all of a string's lines pass the greatest height.
+pub data Excess { above: Size, below: Size, width: Size, height: Size = 0 }
 
-pub fn Excess.total(self) -> Int { @above + @below + @width }
+pub fn Excess.total(self) -> Int { @above + @below + @width + @height }
 
 pub fn Excess.union(self, other: Excess) -> Excess {
   Excess {
     above: max(@above, other.above),
     below: max(@below, other.below),
     width: max(@width, other.width),
+    height: max(@height, other.height),
   }
 }
 

@@ -31,6 +31,12 @@ pub fn Records.new() -> Records {
   Records {}
 }
 
+pub inline fn Records.count(self) -> Size {
+  claim result == @all.size
+
+  @words.size
+}
+
 pub inline fn Records.add(edit self, record: Record) {
   claim @all == old @all + [record]
 
@@ -113,10 +119,13 @@ pub spec fn count_packed(records: [Record], font: Int, room: Room) -> Int {
   })
 }
 
+// A record, and how many came before it.
+pub data Placed { place: Size, record: Record }
+
 // Returns the lines that are too wide, or that stick out of the room for their font, in order.
-pub fn Records.clipped(self, rooms: [Room]) -> List<Record> {
+pub fn Records.clipped(self, rooms: [Room]) -> List<Placed> {
   proved require every record in @all { record.font < rooms.size }
-  claim result == clipped_among(@all, rooms)
+  claim result.map(placed => placed.record) == clipped_among(@all, rooms)
 
   // The placeholder's font has no room, so every large record gets looked at.
   var limits = [Room { above: 0, below: 0 }; packed_fonts + 1]
@@ -126,7 +135,7 @@ pub fn Records.clipped(self, rooms: [Room]) -> List<Record> {
     is_marked(@words[i], limits) == (not is_small(record) or is_clipped(record, rooms[record.font]))
   }
 
-  var found = List<Record>(), next_large: Size = 0, start: Size = 0
+  var found = List<Placed>(), next_large: Size = 0, start: Size = 0
   while start < @words.size {
     invariant start <= @words.size and @has_found(found, next_large, rooms, start)
 
@@ -150,13 +159,13 @@ pub fn Records.clipped(self, rooms: [Room]) -> List<Record> {
       spec seen = at + 1
 
       if group[at] != placeholder {
-        found.push(unpack(group[at]))
+        found.push(Placed { place: start + at, record: unpack(group[at]) })
         continue
       }
 
       record = @large[next_large]
       next_large += 1
-      if is_clipped(record, rooms[record.font]) { found.push(record) }
+      if is_clipped(record, rooms[record.font]) { found.push(Placed { place: start + at, record }) }
     }
 
     proof skips(self, rooms, start + seen, start + group.size)

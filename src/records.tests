@@ -1,7 +1,9 @@
 fn clipped(all: [Record], rooms: [Room]) -> List<Record> {
   var records = Records()
   for record in all { records.add(record) }
-  records.clipped(rooms)
+  found = records.clipped(rooms)
+  expect found.all(placed => all.get(placed.place) == placed.record)
+  found.map(placed => placed.record)
 }
 
 test "records come back whole and in order, on both sides of each field's limit" {

@@ -1,12 +1,20 @@
 // Counts the lines of each of a slot's strings, blank ones included.
 
+import ./units { Pixels }
+
 // This many lines, at any line height, have a height that fits in a Size.
 const max_lines = 1 << 40
 
 pub type LineCount = Int where 1 <= it <= max_lines
 
-// Some lines of one string. The key is its number among the catalog's keys.
-pub data Tally { key: Size, lines: LineCount }
+// Some lines of one string. The key is its number among the catalog's keys, and the place is how
+// many inked lines the slot had before the first of them.
+pub data Tally { key: Size, place: Size, lines: LineCount }
+
+// Returns the pixels by which the lines are taller than the room, or 0 if they fit.
+pub fn Tally.excess(self, line_height: Pixels, room: Pixels) -> Size {
+  max(@lines * line_height - room, 0)
+}
 
 // A run is some lines that were added one after another under one key. Looking up each line's
 // string as it came would nearly double a portal's time, so runs are only merged when they're read.
@@ -14,7 +22,7 @@ pub type Strings { runs: List<Tally> = [], is_in_order: Bool = true, line_count:
 
 pub fn Strings.new() -> Strings { Strings {} }
 
-pub inline fn Strings.add_line(edit self, key: Size) {
+pub inline fn Strings.add_line(edit self, key: Size, place: Size) {
   if @line_count == max_lines { panic("a slot has at most 2^40 lines") }
   @line_count += 1
 
@@ -27,7 +35,7 @@ pub inline fn Strings.add_line(edit self, key: Size) {
     if key < last.key { @is_in_order = false }
   }
 
-  @runs.push(Tally { key, lines: 1 })
+  @runs.push(Tally { key, place, lines: 1 })
 }
 
 // Returns a tally of all the lines of each string, in the order of their first lines.

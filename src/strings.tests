@@ -2,9 +2,14 @@ test "tallies match a plain count, in the order of first lines" (numbers: List<u
   keys: List<Size> = numbers.map(number => Size(number % 8))
   added = each(keys, keys.sorted())
   var strings = Strings()
-  for key in added { strings.add_line(key) }
+  for place, key in added { strings.add_line(key, place) }
 
-  expected = Set.of(added).keys().map(key => Tally { key, lines: added.count(each => each == key) })
+  expected = Set.of(added).keys().map(key => Tally {
+    key,
+    place: added.find(key) else panic("the key was added"),
+    lines: added.count(other => other == key),
+  })
+
   expect strings.tallies() == expected
   expect strings.longest() == expected.sorted_by(tally => -tally.lines).first()
 }

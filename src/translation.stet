@@ -7,9 +7,9 @@ import ./cell { Cell, Component, Setting }
 import ./ink { InkBox }
 import ./line { Excess, Line, Record }
 import ./planes { Gauge, Room, Store }
-import ./records { Records }
+import ./records { Placed, Records }
 import ./spans { Spans }
-import ./strings { Strings }
+import ./strings { Strings, Tally }
 import ./units { FontUnits, Length, Pixels, Reach, UnitsPerEm }
 
 // Names one language in one component.
@@ -95,7 +95,7 @@ pub inline fn Translation.add_line(
   claim @has_added(old self, key, units_per_em, glyphs)
   claim store.extends(old store) and if (old self).is_in(old store) { @is_in(store) }
 
-  if @component.max_height is not none { @strings.add_line(key) }
+  if @component.max_height is not none { @strings.add_line(key, @records.count()) }
 
   proof has_no_glyphs(@lines, units_per_em)
   if @last_font >= @fonts.size or @fonts.key_at(@last_font) != units_per_em {
@@ -342,12 +342,12 @@ inline fn Translation.trimmed_design(self, allowed: Pixels) -> Setting {
 }
 
 // Returns the records of the lines that are culprits on a row that allows this baseline, in order.
-pub fn Translation.clipped_lines(self, baseline: Pixels) -> List<Record> {
+pub fn Translation.clipped_lines(self, baseline: Pixels) -> List<Placed> {
   claim every key: Size {
-    @clips(key, baseline) == any record in result { record.key == key }
+    @clips(key, baseline) == any placed in result { placed.record.key == key }
   }
 
-  claim every record in result { @has_font(record.font) }
+  claim every placed in result { @has_font(placed.record.font) }
 
   design = @trimmed_design(baseline)
   rooms = @fonts.map((units_per_em, _) => room_of(design, units_per_em))
@@ -368,6 +368,17 @@ pub inline fn Translation.excess(self, record: Record, baseline: Pixels) -> Exce
   proved require @has_font(record.font)
 
   record.excess(@trimmed_design(baseline), @fonts.key_at(record.font))
+}
+
+// Returns the strings that are too tall at the design's line height, in the order they were
+// started.
+pub fn Translation.tall_strings(self) -> List<Tally> {
+  @strings.tallies().filter(tally => @excess_height(tally) > 0)
+}
+
+pub fn Translation.excess_height(self, tally: Tally) -> Size {
+  room = @component.max_height else return 0
+  tally.excess(@component.design.line_height, room)
 }
 
 // Edges are whole numbers, so rounding the room down doesn't change which of them are inside it.

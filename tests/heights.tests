@@ -1,7 +1,7 @@
 // Fits wrapped strings into a card that's three lines of 20 pixels tall.
 
 import lineheights {
-  Advice, Catalog, Component, InkBox, Limits, LongestString, Pixels, Setting, Slot, Verdict,
+  Advice, Catalog, Component, Excess, InkBox, Limits, LongestString, Pixels, Setting, Slot, Verdict,
 }
 import sim
 import tasks
@@ -36,6 +36,14 @@ fn fits(font_size: Int, baseline: Int, line_height: Int) -> Verdict {
 
 fn needs(line_height: Int, width: Int, height: i128?) -> Verdict {
   :needs(Limits { line_height, width, height })
+}
+
+// Returns each culprit's name, and its excess above, below, across and in height.
+fn culprits_of(catalog: Catalog, slot: Slot) -> List<Text> {
+  advice_for(catalog, slot).culprits.map(culprit => {
+    Excess { above, below, width, height } = culprit.excess
+    "{culprit.slot.language} {culprit.key} {above} {below} {width} {height}"
+  })
 }
 
 fn longest(key: Str, lines: Size) -> LongestString { LongestString { key, lines } }
@@ -76,6 +84,8 @@ test "each language's lines get as much room as its longest string leaves" {
   expect advice_for(catalog, tamil).verdict == verdict
   expect advice_for(catalog, hindi).longest == longest("note", 2)
   expect advice_for(catalog, tamil).longest == longest("note", 3)
+  expect culprits_of(catalog, hindi) == ["hi note 1 1 0 0"]
+  expect culprits_of(catalog, tamil) == ["ta note 1 1 0 0"]
 }
 
 fn with_terms(max_height: Pixels?) -> Catalog {
@@ -89,6 +99,7 @@ test "a string with too many lines says what height it needs" {
   catalog = with_terms(60)
   expect advice_for(catalog, tamil).verdict == needs(14, 7, 80)
   expect advice_for(catalog, tamil).longest == longest("terms", 4)
+  expect culprits_of(catalog, tamil) == ["ta terms 0 0 0 20"]
   expect advice_for(catalog, hindi).verdict == fits(16, 15, 20)
   expect advice_for(catalog, hindi).longest is none
 }
@@ -115,6 +126,7 @@ test "a string of nothing but blank lines takes room" {
   var catalog = cards()
   for _ in 0..4 { catalog.add_line(hindi, "gap", 1000, []) }
   expect advice_for(catalog, hindi).verdict == needs(0, 0, 80)
+  expect culprits_of(catalog, hindi) == ["hi gap 0 0 0 20"]
   expect catalog.ink_bounds(hindi).is_empty()
 }
 
@@ -125,6 +137,7 @@ test "one slot's long string can make its neighbor's text shrink" {
   add(edit catalog, hindi, "title", [tall])
   add(edit catalog, tamil, "note", List.filled(lines, plain))
   expect advice_for(catalog, each(hindi, tamil)).verdict == verdict
+  expect culprits_of(catalog, each(hindi, tamil)) == ["hi title 3 0 0 0"]
 }
 
 const hindi_badge = Slot("hi", "badge")
@@ -185,4 +198,32 @@ test "the height that's needed is exact even past 64 bits" {
   line_height = 65_535 * ((1 << 32) - 1)
   expect advice_for(catalog, hindi).verdict
     == needs(line_height, 65_535, i128(line_height) * 70_000)
+}
+
+test "height counts in a culprit's rank, and a string that's too tall ties by its first line" {
+  var catalog = cards(78)
+  catalog.add_line(tamil, "long", 1000, [])
+  add(edit catalog, tamil, "mark", [marked])
+  add(edit catalog, tamil, "both", [plain, marked, plain, plain])
+  add(edit catalog, tamil, "long", [plain; 3])
+  expect advice_for(catalog, tamil).verdict == needs(19, 7, 80)
+  expect culprits_of(catalog, tamil) == ["ta both 1 1 0 2", "ta long 0 0 0 2", "ta mark 1 1 0 0"]
+  expect advice_for(catalog, tamil).longest == longest("long", 4)
+}
+
+test "a string that isn't too tall still ties by its first clipped line" {
+  var catalog = cards(78)
+  add(edit catalog, tamil, "late", [space, plain])
+  add(edit catalog, tamil, "early", [marked])
+  add(edit catalog, tamil, "gap", [space; 4])
+  add(edit catalog, tamil, "late", [marked])
+  expect culprits_of(catalog, tamil) == ["ta early 1 1 0 0", "ta gap 0 0 0 2", "ta late 1 1 0 0"]
+}
+
+test "a row that allows less room above doesn't make a string any less tall" {
+  var catalog = beside_badge(60, 16)
+  add(edit catalog, hindi_badge, "new", [plain])
+  add(edit catalog, hindi, "terms", [plain; 4])
+  expect culprits_of(catalog, hindi_badge)
+    == ["hi terms 0 0 0 20", "hi title 4 0 0 0", "hi new 0 1 0 0"]
 }

@@ -370,6 +370,7 @@ fn Portal.excess(self, line: Line, room_above: Int) -> Excess {
     above: max(pixels[0] - room_above, 0),
     below: max(part.design.baseline + pixels[1] - part.design.line_height, 0),
     width: if part.max_width is some(room) { max(pixels[2] - room, 0) } else { 0 },
+    height: @excess_height(line, part.design.line_height),
   }
 }
 
@@ -380,7 +381,7 @@ fn Portal.culprits(self, row: [Slot]) -> List<Culprit> {
     for line in @lines {
       if line.slot != slot { continue }
       excess = @excess(line, room_above)
-      if excess.above + excess.below + excess.width == 0 { continue }
+      if excess.above + excess.below + excess.width + excess.height == 0 { continue }
       edit culprit = found.get_or_insert((slot, line.key), Culprit { slot, key: line.key, excess })
       culprit.excess.above = max(culprit.excess.above, excess.above)
       culprit.excess.below = max(culprit.excess.below, excess.below)
@@ -388,7 +389,9 @@ fn Portal.culprits(self, row: [Slot]) -> List<Culprit> {
     }
   }
 
-  found.values().sorted_by(named => -(named.excess.above + named.excess.below + named.excess.width))
+  found.values().sorted_by(named => {
+    -(named.excess.above + named.excess.below + named.excess.width + named.excess.height)
+  })
 }
 
 fn expect_plain_culprits(portal: Portal) {
@@ -426,7 +429,7 @@ fn untidy_portal(seed: u32) -> Portal {
 }
 
 test "every answer matches the model, however the lines arrive" (seed: u32, extreme: Setting) {
-  portal = untidy_portal(seed)
+  portal = each(untidy_portal(seed), wrapped_portal(seed))
   expect_plain_bounds(portal)
   expect_plain_counts(portal, [extreme])
   expect_plain_culprits(portal)
@@ -434,7 +437,7 @@ test "every answer matches the model, however the lines arrive" (seed: u32, extr
 }
 
 test "sharing a row never hides a culprit, or makes its excess look smaller" (seed: u32) {
-  portal = each(mixed_row(seed), any_portal(seed), untidy_portal(seed))
+  portal = each(mixed_row(seed), any_portal(seed), untidy_portal(seed), wrapped_portal(seed))
   plan = portal.catalog().recommend()
   for slot, alone in Portal { ..portal, rows: [] }.catalog().recommend() {
     for culprit in alone.culprits {
@@ -444,6 +447,7 @@ test "sharing a row never hides a culprit, or makes its excess look smaller" (se
           and named.excess.above >= culprit.excess.above
           and named.excess.below == culprit.excess.below
           and named.excess.width == culprit.excess.width
+          and named.excess.height == culprit.excess.height
       })
     }
   }
@@ -533,7 +537,7 @@ test "a row of large and small components matches the model" (seed: u32) {
 }
 
 test "a row that keeps its designs names only the strings that they clip" (seed: u32) {
-  portal = each(mixed_row(seed), any_portal(seed), untidy_portal(seed))
+  portal = each(mixed_row(seed), any_portal(seed), untidy_portal(seed), wrapped_portal(seed))
   plan = portal.catalog().recommend()
   for slot, advice in plan {
     if not portal.keeps_designs(plan, portal.row_of(slot)) { continue }
@@ -545,7 +549,7 @@ test "a row that keeps its designs names only the strings that they clip" (seed:
 }
 
 test "without the named strings, every slot keeps its design" (seed: u32) {
-  var portal = each(mixed_row(seed), any_portal(seed), untidy_portal(seed))
+  var portal = each(mixed_row(seed), any_portal(seed), untidy_portal(seed), wrapped_portal(seed))
   culprits = portal.catalog().recommend().values().flat_map(advice => advice.culprits.value)
   portal.lines.retain(line => not culprits.any(culprit => line.belongs_to(culprit)))
   expect portal.keeps_designs(portal.catalog().recommend(), portal.slots())

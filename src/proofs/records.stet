@@ -13,10 +13,11 @@ proof fn unpacks(record: Record) {
 }
 
 // The records before `end` have been dealt with.
-spec fn Records.has_found(self, found: [Record], next_large: Int, rooms: [Room], end: Int) -> Bool {
+spec fn Records.has_found(self, found: [Placed], next_large: Int, rooms: [Room], end: Int) -> Bool {
   require 0 <= end <= @all.size
 
-  found == clipped_among(@all[..end], rooms) and next_large == large_among(@all[..end]).size
+  found.map(placed => placed.record) == clipped_among(@all[..end], rooms)
+    and next_large == large_among(@all[..end]).size
 }
 
 proof fn steps(records: Records, rooms: [Room], at: Int) {
