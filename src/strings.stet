@@ -56,3 +56,10 @@ pub fn Strings.tallies(self) -> List<Tally> {
 
 // Returns the string with the most lines, and of equals, the one that was started first.
 pub fn Strings.longest(self) -> Tally? { @tallies().max_by(tally => tally.lines) }
+
+// Returns how many lines each string has, fewest first.
+pub fn Strings.line_counts(self) -> List<LineCount> {
+  var counts: List<LineCount> = @tallies().map(tally => tally.lines)
+  counts.sort_by_int(lines => lines)
+  counts
+}

@@ -9,7 +9,7 @@ import ./line { Excess, Line, Record }
 import ./planes { Gauge, Room, Store }
 import ./records { Placed, Records }
 import ./spans { Spans }
-import ./strings { Strings, Tally }
+import ./strings { LineCount, Strings, Tally }
 import ./units { FontUnits, Length, Pixels, Reach, UnitsPerEm }
 
 // Names one language in one component.
@@ -17,8 +17,9 @@ pub data Slot { language: Text, component: Text }
 
 pub fn Slot.new(language: Str, component: Str) -> Slot { Slot { language, component } }
 
-// How many lines and glyphs would cross the top or the bottom of the line box.
-pub data Overflows { lines: Int, glyphs: Int }
+// How many lines and glyphs would cross the top or the bottom of the line box, and how many strings
+// would be taller than max_height.
+pub data Overflows { lines: Int, glyphs: Int, tall_strings: Int = 0 }
 
 // The ink of the lines that are measured in the same font units.
 type FontInk { bounds: InkBox, widest: FontUnits = 0, glyphs: Spans = Spans.new() }
@@ -265,10 +266,17 @@ pub fn Translation.count_overflows(self, store: Store, candidates: [Setting]) ->
     counts_every_line(self, @lines.size, candidate)
   }
 
+  line_counts = @strings.line_counts()
   List.filled_by(totals.size, i => Overflows {
     ..totals[i],
     lines: totals[i].lines + @count_large(candidates[i]),
+    tall_strings: @count_tall(line_counts, candidates[i]),
   })
+}
+
+fn Translation.count_tall(self, line_counts: [LineCount], candidate: Setting) -> Size {
+  room = @component.max_height else return 0
+  line_counts.size - line_counts.partition_point(lines => lines * candidate.line_height <= room)
 }
 
 // Counts one font's glyphs, and those of its lines that are packed.

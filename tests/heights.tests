@@ -1,7 +1,8 @@
 // Fits wrapped strings into a card that's three lines of 20 pixels tall.
 
 import lineheights {
-  Advice, Catalog, Component, Excess, InkBox, Limits, LongestString, Pixels, Setting, Slot, Verdict,
+  Advice, Catalog, Component, Excess, InkBox, Limits, LongestString, Overflows, Pixels, Setting,
+  Slot, Verdict,
 }
 import sim
 import tasks
@@ -181,6 +182,7 @@ test "any number of lines fit if they have no height" {
   var catalog = Catalog(["hi"], [flat])
   add(edit catalog, hindi, "gap", [space; 5])
   expect advice_for(catalog, hindi).verdict == fits(16, 0, 0)
+  expect catalog.count_overflows(hindi, [flat.design])[0].tall_strings == 0
 }
 
 test "the height that's needed is exact even past 64 bits" {
@@ -226,4 +228,27 @@ test "a row that allows less room above doesn't make a string any less tall" {
   add(edit catalog, hindi, "terms", [plain; 4])
   expect culprits_of(catalog, hindi_badge)
     == ["hi terms 0 0 0 20", "hi title 4 0 0 0", "hi new 0 1 0 0"]
+}
+
+test "each candidate counts the strings that would be too tall" {
+  (max_height, expected) = each((some(60), [0, 1, 3, 4]), (none, [0, 0, 0, 0]))
+  var catalog = cards(max_height)
+  for number, lines in [1, 2, 3, 3, 4] {
+    add(edit catalog, tamil, "string {number}", List.filled(lines, plain))
+  }
+
+  candidates = [
+    Setting { font_size: 12, baseline: 11, line_height: 15 },
+    design,
+    Setting { ..design, line_height: 21 },
+    Setting { ..design, line_height: 31 },
+  ]
+
+  expect catalog.count_overflows(tamil, candidates)
+    == expected.map(tall_strings => Overflows { lines: 0, glyphs: 0, tall_strings })
+}
+
+test "a slot with no strings has none that are too tall" {
+  counts = cards().count_overflows(hindi, [Setting { ..design, line_height: 61 }])
+  expect counts == [Overflows { lines: 0, glyphs: 0, tall_strings: 0 }]
 }

@@ -326,7 +326,12 @@ fn expect_plain_counts(portal: Portal, others: List<Setting>) {
     lines = portal.lines.filter(line => line.slot == slot)
     expected = candidates.map(candidate => {
       counts = lines.map(line => line.overflowing_glyphs(candidate))
-      Overflows { lines: counts.count(count => count > 0), glyphs: counts.sum() }
+      too_tall = lines.filter(line => portal.excess_height(line, candidate.line_height) > 0)
+      Overflows {
+        lines: counts.count(count => count > 0),
+        glyphs: counts.sum(),
+        tall_strings: Set.of(too_tall.map(line => line.key)).size,
+      }
     })
 
     expect catalog.count_overflows(slot, candidates) == expected
