@@ -1,5 +1,6 @@
 // Times a whole portal's check, with a fresh catalog in each round. A digest of the answers goes to
-// standard output, so that two builds can be compared, and the times go to standard error.
+// standard output, so that two builds can be compared, and the times go to standard error. With a
+// third argument, every component has a max_height of that many of its design's lines.
 
 import lineheights { Advice, Catalog, Setting, Slot }
 import ./portal { Portal, languages }
@@ -84,8 +85,12 @@ fn check(site: Portal, edit digest: Digest, edit watch: Stopwatch) {
   watch.lap("recommending and freeing")
 }
 
-fn run(strings: Size, rounds: Size) {
-  site = Portal(strings)
+fn run(strings: Size, rounds: Size, lines: Size?) {
+  var site = Portal(strings)
+  for edit component in site.components {
+    component.max_height = lines.map(count => count * component.design.line_height)
+  }
+
   start = Clock.monotonic()
   var digest = Digest {}, watch = Stopwatch { last: start }
   for _ in 0..rounds { check(site, edit digest, edit watch) }
@@ -97,11 +102,14 @@ fn run(strings: Size, rounds: Size) {
 
 fn main() -> u8 {
   sizes = Env.args().map(arg => Size.of(try arg.to_int()))
-  [some(strings), some(rounds)] = sizes else {
-    Log.line("usage: bench STRINGS ROUNDS")
-    return 2
+  match sizes {
+    [some(strings), some(rounds)] => run(strings, rounds, none)
+    [some(strings), some(rounds), some(lines)] if 1 <= lines <= 1000 => run(strings, rounds, lines)
+    else => {
+      Log.line("usage: bench STRINGS ROUNDS [LINES]")
+      return 2
+    }
   }
 
-  run(strings, rounds)
   0
 }

@@ -44,7 +44,6 @@ pub fn Strings.tallies(self) -> List<Tally> {
   if @is_in_order { return @runs }
 
   var merged = Map<Size, Tally>()
-  merged.reserve(@runs.size)
   for run in @runs {
     known = merged.size
     at = merged.position_or_insert(run.key, run)
