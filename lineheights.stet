@@ -78,6 +78,7 @@ spec fn Catalog.remembers(self, before: Catalog) -> Bool {
       member.slot == was.slot
         and member.component == was.component
         and was.lines.is_prefix_of(member.lines)
+        and was.strings.keys.is_prefix_of(member.strings.keys)
     })
     and every a: Size {
       every b: Size {
@@ -138,6 +139,7 @@ pub fn Catalog.new(languages: [Str], components: [Component]) -> Catalog fails D
         and components.has(member.component)
         and member.slot.component == member.component.name
         and member.lines.is_empty()
+        and member.strings.keys.is_empty()
     }
   }
 
@@ -230,7 +232,8 @@ pub fn Catalog.ink_bounds(self, slot: Slot) -> Map<UnitsPerEm, InkBox> fails Unk
   @translations[@index_of(slot)].ink_bounds()
 }
 
-// For each candidate, counts the slot's lines and glyphs that it would clip at the top or bottom.
+// For each candidate, counts the slot's lines and glyphs that it would clip at the top or bottom,
+// and the strings that would be taller than max_height.
 pub fn Catalog.count_overflows(self, slot: Slot, candidates: [Setting]) -> List<Overflows>
     fails UnknownSlot {
   claim succeeds == @has(slot)
@@ -285,6 +288,7 @@ pub fn Catalog.recommend(self) -> Map<Slot, Advice> {
     result.get(member.slot) is some(answer)
       and advice.is_right(answer.verdict, member, @row_of(index))
       and advice.names_culprits(answer, @row_of(index), @keys.all)
+      and advice.names_longest(answer, member, @keys.all)
   }
 
   // Slots on a shared row have the same baseline.

@@ -50,7 +50,8 @@ pub spec fn can_fit(members: [read Translation]) -> Bool {
 
 // Whether these limits hold a member's smallest text on its row, and no lower ones would.
 spec fn Limits.are_least(self, member: Translation, members: [read Translation]) -> Bool {
-  @width >= 0
+  @has_least_height(member)
+    and @width >= 0
     and member.fits_across(@width)
     and (every width in 0..@width { not member.fits_across(width) })
     and (any baseline in 0..=@line_height {
@@ -61,6 +62,26 @@ spec fn Limits.are_least(self, member: Translation, members: [read Translation])
         not (is_deep_enough(members, baseline) and member.fits_below(line_height - baseline))
       }
     }
+}
+
+// A line is never shorter than its design's.
+spec fn Limits.has_least_height(self, member: Translation) -> Bool {
+  line_height = max(@line_height, member.component.design.line_height)
+  if @height is some(height) {
+    member.component.max_height is not none
+      and member.fits_height(height, line_height)
+      and not member.fits_height(height - 1, line_height)
+  } else {
+    member.component.max_height is none
+  }
+}
+
+// Only a slot with a max_height counts its strings' lines, so no other has a longest.
+pub spec fn names_longest(answer: Advice, member: Translation, keys: [Text]) -> Bool {
+  longest = answer.longest else return member.strings.keys.is_empty()
+  any number, key in keys {
+    key == longest.key and member.strings.is_longest(number, longest.lines)
+  }
 }
 
 spec fn is_deep_enough(members: [read Translation], baseline: Int) -> Bool {
@@ -83,6 +104,7 @@ pub spec fn suits_row(answers: [Advice], members: [read Translation], keys: [Tex
   answers.size == members.size and every i, answer in answers {
     is_right(answer.verdict, members[i], members)
       and names_culprits(answer, members, keys)
+      and names_longest(answer, members[i], keys)
       and answer.verdict.lines_up_with(answers[0].verdict)
   }
 }
@@ -95,11 +117,12 @@ pub fn for_row(members: [read Translation], keys: Names) -> List<Advice> {
 
   cells = members.map(member => member.cell())
   baseline = row.allowed_baseline(cells)
-  prove every member in members {
+  prove every i, member in members {
     member.allows(baseline)
-      and member.allows(baseline + 1) == (baseline < member.cell().allowed_baseline())
+      and member.allows(baseline + 1) == (baseline < cells[i].allowed_baseline())
   } by {
-    translation.allowance_is_exact(member, baseline)
+    translation.allowance_is_exact(member, cells[i], baseline)
+    translation.allowance_is_exact(member, cells[i], baseline + 1)
   }
 
   named = Frozen.of(culprits.of_row(members, baseline, keys))
@@ -118,7 +141,7 @@ pub fn for_row(members: [read Translation], keys: Names) -> List<Advice> {
 // Either all the members of a row fit, or none does.
 fn verdicts(members: [read Translation], cells: [Cell]) -> List<Verdict> {
   require not members.is_empty(), cells.size == members.size
-  proved require every i, member in members { cells[i] == member.cell() }
+  proved require every i, member in members { member.has_cell(cells[i]) }
   claim result.size == members.size
   claim every i, verdict in result { is_right(verdict, members[i], members) }
   claim every verdict in result { verdict.lines_up_with(result[0]) }
@@ -126,7 +149,7 @@ fn verdicts(members: [read Translation], cells: [Cell]) -> List<Verdict> {
   prove every i in 0..members.size {
     every setting: Setting { cells[i].accepts(setting) == members[i].is_safe(setting) }
   } by {
-    translation.cell_is_exact(members[i], setting)
+    translation.cell_is_exact(members[i], cells[i], setting)
   }
 
   settings = row.fit(cells) else {
@@ -156,7 +179,7 @@ fn least_limits(cell: Cell, baseline: Size) -> Limits {
 
 proof fn limits_are_least(members: [read Translation], cells: [Cell], index: Int) {
   require cells.size == members.size, 0 <= index < members.size
-  require every i in 0..members.size { cells[i] == members[i].cell() }
+  require every i in 0..members.size { members[i].has_cell(cells[i]) }
   claim least_limits(cells[index], row.least_baseline(cells)).are_least(members[index], members)
 
   member = members[index]
@@ -167,7 +190,7 @@ proof fn limits_are_least(members: [read Translation], cells: [Cell], index: Int
     member.fits_across(room) == (room >= limits.width)
       and member.fits_below(room) == (room >= limits.line_height - least)
   } by {
-    translation.reach_is_exact(member, room, size)
+    translation.reach_is_exact(member, cells[index], room, size)
   }
 
   prove every i in 0..members.size {
@@ -176,8 +199,12 @@ proof fn limits_are_least(members: [read Translation], cells: [Cell], index: Int
         == cells[i].reach.above.is_within(room, cells[i].component.min_font_size)
     }
   } by {
-    translation.reach_is_exact(members[i], room, members[i].component.min_font_size)
+    translation.reach_is_exact(members[i], cells[i], room, members[i].component.min_font_size)
   }
 
   prove is_deep_enough(members, least)
+
+  line_height = max(limits.line_height, member.component.design.line_height)
+  translation.height_is_exact(member, cells[index], limits.height else 0, line_height)
+  translation.height_is_exact(member, cells[index], (limits.height else 0) - 1, line_height)
 }

@@ -22,7 +22,8 @@ pub spec fn is_last_allowed(baseline: Pixels, members: [read Translation]) -> Bo
     and any member in members { not member.allows(baseline + 1) }
 }
 
-// Whether these are exactly the strings that their designs or the allowed baseline would clip.
+// Whether these are exactly the strings that are too tall, or that their designs or the allowed
+// baseline would clip.
 pub spec fn are_exact(
   culprits: [Culprit],
   members: [read Translation],
@@ -75,13 +76,19 @@ spec fn others_fit(
 ) -> Bool {
   every member in members {
     design = member.component.design
-    baseline <= design.line_height and every line in member.lines {
-      line.is_inside(Setting { ..design, baseline }, member.component.max_width)
-        or any culprit in culprits {
-          culprit.slot == member.slot and keys.get(line.key) == culprit.key
-        }
-    }
+    baseline <= design.line_height
+      and (every line in member.lines {
+        line.is_inside(Setting { ..design, baseline }, member.component.max_width)
+          or is_named(culprits, member, line.key, keys)
+      })
+      and every key in member.strings.keys {
+        not member.is_too_tall(key) or is_named(culprits, member, key, keys)
+      }
   }
+}
+
+spec fn is_named(culprits: [Culprit], member: Translation, key: Int, keys: [Text]) -> Bool {
+  any culprit in culprits { culprit.slot == member.slot and keys.get(key) == culprit.key }
 }
 
 pub spec fn is_worst_first(culprits: [Culprit]) -> Bool {
@@ -152,11 +159,11 @@ spec fn are_suspects(suspects: [Suspect], members: [read Translation], baseline:
 fn add_suspects(edit suspects: List<Suspect>, number: Size, member: Translation, baseline: Pixels) {
   claim (old suspects).is_prefix_of(suspects)
   claim every suspect in suspects[old suspects.size..] {
-    suspect.member == number and member.clips(suspect.key, baseline)
+    suspect.member == number and member.clips_ink(suspect.key, baseline)
   }
 
   claim every key: Size {
-    if member.clips(key, baseline) { has_suspect(suspects[old suspects.size..], number, key) }
+    if member.clips_ink(key, baseline) { has_suspect(suspects[old suspects.size..], number, key) }
   }
 
   first = suspects.size
@@ -197,20 +204,42 @@ fn suspects_with(
   member: Translation,
   baseline: Pixels,
 ) -> List<Suspect> {
-  too_tall = tall.map(tally => {
+  proved require member.has_tall_strings(tall)
+  claim every suspect in result {
+    suspect.member == number and member.clips(suspect.key, baseline)
+  }
+
+  claim every key: Size {
+    if member.clips(key, baseline) { has_suspect(result, number, key) }
+  }
+
+  clipped = member.clipped_lines(baseline)
+  var all = tall.map(tally => {
     excess = Excess { above: 0, below: 0, width: 0, height: member.excess_height(tally) }
     (tally.place, Suspect { member: number, key: tally.key, excess })
   })
 
-  clipped = member.clipped_lines(baseline).map(placed => {
+  all.append(clipped.map(placed => {
     excess = member.excess(placed.record, baseline)
     (placed.place, Suspect { member: number, key: placed.record.key, excess })
-  })
+  }))
+
+  prove every i, tally in tall { all[i].1.key == tally.key }
+  prove every i, placed in clipped { all[tall.size + i].1.key == placed.record.key }
+  prove every key: Size {
+    if member.clips(key, baseline) {
+      any pair in all { pair.1.key == key }
+    }
+  }
 
   // A blank line has the same place as the next inked one, and the sort keeps it ahead.
-  var all = too_tall + clipped
   all.sort_by_int(((place, _)) => place)
-  merge_by_key(all.map(((_, suspect)) => suspect))
+  suspects = all.map(((_, suspect)) => suspect)
+  prove every key: Size {
+    if member.clips(key, baseline) { has_suspect(suspects, number, key) }
+  }
+
+  merge_by_key(suspects)
 }
 
 fn merge_by_key(suspects: [Suspect]) -> List<Suspect> {

@@ -70,6 +70,7 @@ pub type Translation {
   }
   claim every units_per_em, font in @fonts { font.is_tight(units_per_em, @lines) }
   claim every units_per_em, font in @fonts { font.glyphs.boxes == glyphs_in(@lines, units_per_em) }
+  claim @component.max_height is not none or @strings.keys.is_empty()
   claim @records.all.size == @lines.size
   claim every i, record in @records.all {
     record.font < @fonts.size
@@ -115,15 +116,18 @@ pub inline fn Translation.add_line(
   @lines = proof_only(@lines + [line])
 }
 
-// Whether the only change since `before` is one more line, with all these glyphs, if any has ink.
+// Whether the only change since `before` is one more line. Its string counts it if there's a
+// max_height, and all its glyphs are kept if any has ink.
 pub spec fn Translation.has_added(
   self,
   before: Translation,
-  key: Int,
+  key: Size,
   units_per_em: Int,
   glyphs: [InkBox],
 ) -> Bool {
   if @slot != before.slot or @component != before.component { return false }
+  counted = if @component.max_height is none { [] } else { [key] }
+  if @strings.keys != before.strings.keys + counted { return false }
   if not ink.has_ink(glyphs) { return identical(@lines, before.lines) }
   @lines.last() is some(added)
     and identical(@lines, before.lines + [added])
@@ -143,9 +147,7 @@ fn find_font(
 }
 
 pub fn Translation.cell(self) -> Cell {
-  claim result.component == @component
-  claim every line in @lines { result.reach.covers(line.reach()) }
-  claim is_reached(result.reach, @lines)
+  claim @has_cell(result)
 
   var reach = Reach {}
   for units_per_em, font in @fonts {
@@ -158,6 +160,14 @@ pub fn Translation.cell(self) -> Cell {
   Cell { component: @component, reach, longest: @strings.longest() }
 }
 
+// Whether a cell has the slot's component, the reach of all its ink and its longest string.
+pub spec fn Translation.has_cell(self, cell: Cell) -> Bool {
+  cell.component == @component
+    and (every line in @lines { cell.reach.covers(line.reach()) })
+    and is_reached(cell.reach, @lines)
+    and @strings.has_longest(cell.longest)
+}
+
 // Each side of the reach is nothing, or else is that of a line.
 pub spec fn is_reached(reach: Reach, lines: [Line]) -> Bool {
   (reach.above.units == 0 or any line in lines { line.reach().above == reach.above })
@@ -168,7 +178,14 @@ pub spec fn is_reached(reach: Reach, lines: [Line]) -> Bool {
 // Whether a setting keeps to the component's limits, and shows all of every line.
 pub spec fn Translation.is_safe(self, setting: Setting) -> Bool {
   @component.allows(setting)
+    and (if @component.max_height is some(room) { @fits_height(room, setting.line_height) })
     and every line in @lines { line.is_inside(setting, @component.max_width) }
+}
+
+// Whether so many pixels hold all the lines of each string, and one line even if there's no string.
+pub spec fn Translation.fits_height(self, room: Int, line_height: Int) -> Bool {
+  line_height <= room
+    and every key in @strings.keys { @strings.lines_of(key) * line_height <= room }
 }
 
 // Whether any setting on this baseline is safe.
@@ -229,7 +246,12 @@ pub spec fn Translation.has_overflows(self, candidates: [Setting], found: [Overf
   found.size == candidates.size and every i, candidate in candidates {
     found[i].lines == @lines.count(line => line.overflowing_glyphs(candidate) > 0)
       and found[i].glyphs == @lines.sum(line => line.overflowing_glyphs(candidate))
+      and found[i].tall_strings == @too_tall_at(candidate.line_height)
   }
+}
+
+spec fn Translation.too_tall_at(self, line_height: Int) -> Int {
+  if @component.max_height is some(room) { @strings.taller_than(room, line_height) } else { 0 }
 }
 
 pub fn Translation.count_overflows(self, store: Store, candidates: [Setting]) -> List<Overflows> {
@@ -275,8 +297,16 @@ pub fn Translation.count_overflows(self, store: Store, candidates: [Setting]) ->
 }
 
 fn Translation.count_tall(self, line_counts: [LineCount], candidate: Setting) -> Size {
+  proved require @strings.has_line_counts(line_counts)
+  claim result == @too_tall_at(candidate.line_height)
+
   room = @component.max_height else return 0
-  line_counts.size - line_counts.partition_point(lines => lines * candidate.line_height <= room)
+  fitting = line_counts.partition_point(lines => lines * candidate.line_height <= room)
+  prove every i, lines in line_counts { (lines * candidate.line_height > room) == (i >= fitting) }
+  prove line_counts == line_counts[..fitting] + line_counts[fitting..]
+  prove line_counts.count(lines => lines * candidate.line_height > room)
+    == line_counts.size - fitting
+  line_counts.size - fitting
 }
 
 // Counts one font's glyphs, and those of its lines that are packed.
@@ -319,7 +349,7 @@ fn Translation.count_large(self, candidate: Setting) -> Size {
 }
 
 pub spec fn Translation.has_keys_below(self, count: Int) -> Bool {
-  every line in @lines { line.key < count }
+  (every line in @lines { line.key < count }) and every key in @strings.keys { key < count }
 }
 
 // Whether the baseline can go this far down without the slot's ink needing a taller line than its
@@ -331,8 +361,18 @@ pub spec fn Translation.allows(self, baseline: Int) -> Bool {
     or (room >= 0 and every line in @lines { line.fits_below(room, design.font_size) })
 }
 
-// Whether a line with this key is clipped by its own design, or is taller than its row allows.
+// Whether the string with this key is a culprit on a row that allows this baseline.
 pub spec fn Translation.clips(self, key: Int, baseline: Pixels) -> Bool {
+  @clips_ink(key, baseline) or @is_too_tall(key)
+}
+
+pub spec fn Translation.is_too_tall(self, key: Int) -> Bool {
+  @component.max_height is some(room)
+    and @strings.lines_of(key) * @component.design.line_height > room
+}
+
+// Whether a line with this key is clipped by its own design, or is taller than its row allows.
+pub spec fn Translation.clips_ink(self, key: Int, baseline: Pixels) -> Bool {
   design = @component.design
   any line in @lines {
     line.key == key
@@ -352,7 +392,7 @@ inline fn Translation.trimmed_design(self, allowed: Pixels) -> Setting {
 // Returns the records of the lines that are culprits on a row that allows this baseline, in order.
 pub fn Translation.clipped_lines(self, baseline: Pixels) -> List<Placed> {
   claim every key: Size {
-    @clips(key, baseline) == any placed in result { placed.record.key == key }
+    @clips_ink(key, baseline) == any placed in result { placed.record.key == key }
   }
 
   claim every placed in result { @has_font(placed.record.font) }
@@ -378,9 +418,17 @@ pub inline fn Translation.excess(self, record: Record, baseline: Pixels) -> Exce
   record.excess(@trimmed_design(baseline), @fonts.key_at(record.font))
 }
 
+pub spec fn Translation.has_tall_strings(self, tall: [Tally]) -> Bool {
+  every key: Size {
+    @is_too_tall(key) == any tally in tall { tally.key == key }
+  }
+}
+
 // Returns the strings that are too tall at the design's line height, in the order they were
 // started.
 pub fn Translation.tall_strings(self) -> List<Tally> {
+  claim @has_tall_strings(result)
+
   @strings.tallies().filter(tally => @excess_height(tally) > 0)
 }
 

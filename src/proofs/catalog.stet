@@ -17,6 +17,7 @@ spec fn is_started(members: [Translation], languages: [Str], components: [Compon
       and member.component == components[index / languages.size]
       and member.slot.component == member.component.name
       and member.lines.is_empty()
+      and member.strings.keys.is_empty()
   }
 }
 
@@ -170,6 +171,7 @@ proof fn answers_each_slot(
     plan.get(member.slot) is some(answer)
       and advice.is_right(answer.verdict, member, catalog.row_of(index))
       and advice.names_culprits(answer, catalog.row_of(index), catalog.keys.all)
+      and advice.names_longest(answer, member, catalog.keys.all)
       and rows.position(catalog.rows.smallest_in_set(index)) is some(row)
       and answers[row].first() is some(first)
       and answer.verdict.lines_up_with(first.verdict)

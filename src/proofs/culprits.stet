@@ -41,5 +41,11 @@ pub proof fn take_the_room(
     prove every baseline: Pixels {
       if others_fit([], members, baseline, keys) { baseline <= allowed }
     }
+
+    prove if are_enough([], members, keys) {
+      every member in members {
+        every key: Int { not member.is_too_tall(key) }
+      }
+    }
   }
 }

@@ -3,10 +3,10 @@
 part of translation
 
 // A slot's reach says all that its glyphs do about whether they fit.
-pub proof fn reach_is_exact(member: Translation, room: Int, size: Int) {
-  require room >= 0, size >= 0
+pub proof fn reach_is_exact(member: Translation, cell: Cell, room: Int, size: Int) {
+  require member.has_cell(cell), room >= 0, size >= 0
 
-  spec reach = member.cell().reach
+  spec reach = cell.reach
   claim reach.above.is_within(room, size)
     == every each in member.lines { each.fits_above(room, size) }
   claim reach.below.is_within(room, size)
@@ -23,19 +23,28 @@ pub proof fn reach_is_exact(member: Translation, room: Int, size: Int) {
   }
 }
 
-pub proof fn cell_is_exact(member: Translation, setting: Setting) {
-  claim member.cell().accepts(setting) == member.is_safe(setting)
-
-  reach_is_exact(member, setting.baseline, setting.font_size)
-  reach_is_exact(member, setting.line_height - setting.baseline, setting.font_size)
-  reach_is_exact(member, member.component.max_width else 0, setting.font_size)
+// The longest string says all that the others do about whether they fit.
+pub proof fn height_is_exact(member: Translation, cell: Cell, room: Int, line_height: Int) {
+  require member.has_cell(cell), line_height >= 0
+  claim member.fits_height(room, line_height) == (cell.line_count() * line_height <= room)
 }
 
-pub proof fn allowance_is_exact(member: Translation, baseline: Int) {
-  claim member.allows(baseline) == (baseline <= member.cell().allowed_baseline())
+pub proof fn cell_is_exact(member: Translation, cell: Cell, setting: Setting) {
+  require member.has_cell(cell)
+  claim cell.accepts(setting) == member.is_safe(setting)
+
+  reach_is_exact(member, cell, setting.baseline, setting.font_size)
+  reach_is_exact(member, cell, setting.line_height - setting.baseline, setting.font_size)
+  reach_is_exact(member, cell, member.component.max_width else 0, setting.font_size)
+  height_is_exact(member, cell, member.component.max_height else 0, setting.line_height)
+}
+
+pub proof fn allowance_is_exact(member: Translation, cell: Cell, baseline: Int) {
+  require member.has_cell(cell)
+  claim member.allows(baseline) == (baseline <= cell.allowed_baseline())
 
   design = member.component.design
-  reach_is_exact(member, max(design.line_height - baseline, 0), design.font_size)
+  reach_is_exact(member, cell, max(design.line_height - baseline, 0), design.font_size)
 }
 
 proof fn glyphs_come_from_lines(lines: [Line], units_per_em: Int) {
