@@ -206,5 +206,4 @@ proof fn limits_are_least(members: [read Translation], cells: [Cell], index: Int
 
   line_height = max(limits.line_height, member.component.design.line_height)
   translation.height_is_exact(member, cells[index], limits.height else 0, line_height)
-  translation.height_is_exact(member, cells[index], (limits.height else 0) - 1, line_height)
 }

@@ -224,8 +224,6 @@ fn suspects_with(
     (placed.place, Suspect { member: number, key: placed.record.key, excess })
   }))
 
-  prove every i, tally in tall { all[i].1.key == tally.key }
-  prove every i, placed in clipped { all[tall.size + i].1.key == placed.record.key }
   prove every key: Size {
     if member.clips(key, baseline) {
       any pair in all { pair.1.key == key }

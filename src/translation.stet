@@ -303,7 +303,6 @@ fn Translation.count_tall(self, line_counts: [LineCount], candidate: Setting) ->
   room = @component.max_height else return 0
   fitting = line_counts.partition_point(lines => lines * candidate.line_height <= room)
   prove every i, lines in line_counts { (lines * candidate.line_height > room) == (i >= fitting) }
-  prove line_counts == line_counts[..fitting] + line_counts[fitting..]
   prove line_counts.count(lines => lines * candidate.line_height > room)
     == line_counts.size - fitting
   line_counts.size - fitting

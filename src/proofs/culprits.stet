@@ -23,16 +23,6 @@ pub proof fn take_the_room(
       }
     }
 
-    prove every member in members {
-      every line in member.lines {
-        if member.clips(line.key, allowed) {
-          any culprit in named {
-            culprit.slot == member.slot and culprit.key == keys[line.key]
-          }
-        }
-      }
-    }
-
     prove others_fit(named, members, allowed, keys)
   }
 

@@ -25,8 +25,6 @@ proof fn rising_runs_are_whole(runs: [Tally]) {
 proof fn has_no_fewer_lines(runs: [Tally], end: Int, key: Int) {
   require 0 <= end <= runs.size
   claim lines_in(runs[..end], key) <= lines_in(runs, key)
-
-  prove runs == runs[..end] + runs[end..]
 }
 
 proof fn counts_by_key(strings: Strings, tallies: [Tally], room: Int, line_height: Int) {
