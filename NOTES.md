@@ -1,7 +1,9 @@
 # Notes
 
 ## Open questions about the spec
-None.
+A program with no greatest height should build unchanged, in as little memory. The new fields all have defaults, but they still cost it two things. Are these acceptable?
+- A pattern that lists every field of a `Component`, `Advice`, `Limits`, `Excess` or `Overflows` needs a `..`, and printing one of them shows its new field.
+- The fourth side of an excess takes eight bytes for each culprit, and each slot takes about 100 more. That's about 2% on the benchmark.
 
 ## Rules that must always hold
 1. Ink bounds, in whole font units, are exactly those of a plain scan, and so are overflow counts.

@@ -39,6 +39,26 @@ en: Setting { font_size: 16, baseline: 16, line_height: 20 }
 hi: Setting { font_size: 16, baseline: 16, line_height: 20 }
   because of search in hi
 ```
+To fit a wrapped string into a component, give the component a `max_height`, and add each line under the same key.
+```stet
+design = Setting { font_size: 16, baseline: 15, line_height: 20 }
+card = Component { name: "card", design, min_font_size: 14, max_line_height: 28, max_height: 60 }
+var catalog = Catalog(["hi", "ta"], [card])
+
+marked = InkBox { left: 0, bottom: -350, right: 500, top: 1000 }
+for _ in 0..2 { catalog.add_line(Slot("hi", "card"), "note", 1000, [marked]) }
+for _ in 0..3 { catalog.add_line(Slot("ta", "card"), "note", 1000, [marked]) }
+
+for slot, advice in catalog.recommend() {
+  if advice.verdict is :fits(setting) and advice.longest is some(longest) {
+    Console.print("{slot.language}: {longest.lines} lines of {longest.key} at {setting}")
+  }
+}
+```
+```text
+hi: 2 lines of note at Setting { font_size: 16, baseline: 16, line_height: 22 }
+ta: 3 lines of note at Setting { font_size: 14, baseline: 15, line_height: 20 }
+```
 There's a longer example in demo/, which `stet build demo/main.stet -o tmp/demo` builds.
 
 A *slot* is one language in one component.
@@ -50,31 +70,33 @@ A *slot* is one language in one component.
 | `add_line(slot, key, units_per_em, glyphs)` | Measures a line. Add each line of a wrapped string under the same key. |
 | `share_row(slots)` | Gives any set of slots one baseline. Their line boxes start at the same top edge. Rows with a slot in common become one. |
 | `ink_bounds(slot)` | Returns the box around all the slot's ink, for each `units_per_em` in use. |
-| `count_overflows(slot, candidates)` | Counts the lines and glyphs that each `Setting` would clip at the top or bottom. |
-| `recommend()` | Returns `Advice` for every slot. |
+| `count_overflows(slot, candidates)` | Counts the lines and glyphs that each `Setting` would clip at the top or bottom. Its `tall_strings` counts the strings that would pass `max_height`, or is 0 if there's none. |
+| `recommend()` | Returns `Advice` for every slot. If the slot has a `max_height` and a string, `longest` gives the string with the most lines, or of equals, the one that was started first. |
 
 A call fails with `UnknownSlot`, and changes nothing, if the catalog has no such slot.
 
 ## Units
 - **Glyph boxes** are in whole font units, as 32-bit numbers. The line starts at x = 0, the baseline is y = 0, and **y grows upward**. Use `InkBox.from_edges` on outside data, since it returns none for a box that's inside out. Lines may differ in `units_per_em`, but if one line mixes fonts, scale its boxes to one em and round outward.
 - **Settings and limits** are in whole pixels, up to 65,535. The baseline is measured down from the top of the line box. For finer steps, give them all in a smaller unit, such as quarter pixels. Hinting and effects such as shadows aren't allowed for unless your boxes include them.
-- **`max_line_height`** is for one line, so divide a taller box among its lines.
+- **`max_line_height`** is for one line.
+- **`max_height`** is optional, and is for a whole string. That's all the lines that were added to a slot under one key, in any order and any fonts, blank ones included. Its height is their number times the line height, wherever its ink ends, and may equal the limit. A slot with no strings needs room for one line.
 - **`max_width`** is optional. A line's width covers its ink and its start. A setting has no indent, so you place each line sideways. If ink hangs to the left of the start, there's room for it, but you have to move that line right by as much. `ink_bounds(glyphs)` of that line says how far. If you round the move up to a whole pixel, give a `max_width` that's one less.
 
 ## How a setting is chosen
-The font size stays between `min_font_size` and the design's, and the line height between the design's and `max_line_height`. Of all the settings that clip nothing, a row gets those with:
+The font size stays between `min_font_size` and the design's, and the line height between the design's and `max_line_height`. No string may be taller than `max_height`. A shared baseline is that of each slot's first line, so one slot's long string can make a neighbor's text shrink. Of all the settings that are left and clip nothing, a row gets those with:
 1. the largest text. If some must shrink, the worst loss is as few pixels as it can be, then the next worst, and so on;
 2. then the least total line height;
 3. then the baseline nearest the design's.
 
-If there are none, every slot of that row gets `:needs`, with the least `max_line_height` and `max_width` that it takes for the row to fit. Raise the limits that are lower than those. A figure can be over 65,535, as when `units_per_em` is far too small, and no limit can be raised that far. Other rows still get their settings.
+If there are none, every slot of that row gets `:needs`, with the least `max_line_height` and `max_width` that it takes for the row to fit. A slot that has a `max_height` is also told the least `height`, which is its longest string's lines times that line height or its design's, whichever is more. Raise the limits that are lower than those. A figure can be over 65,535, as when `units_per_em` is far too small, and no limit can be raised that far. The height is an i128, so that it's exact even then. Other rows still get their settings.
 
 ## Which strings are named
-The `culprits` are the strings of the slot's row that pass their room on some side, worst first. Each one's `excess` gives the pixels by which it does so above, below and across. It's all measured at the designs' font sizes, with ink rounded outward to whole pixels.
+The `culprits` are the strings of the slot's row that pass their room on some side, worst first. Each one's `excess` gives the pixels by which it does so above, below, across and in height. It's all measured at the designs' font sizes, with ink rounded outward to whole pixels.
 - A slot *allows* the baseline to go down as far as its design's line height, less the depth of its deepest ink. With no ink below the baseline, that's its whole line height. It always allows at least its design's baseline, even if its ink is too deep for that.
 - A row allows the least that any of its slots does.
 - A string's room above is its own design's baseline, or what its row allows, whichever is less.
 - Its room below and across is its own design's. So if a Hindi string lowers the row's baseline, and a Telugu string that fitted then needs a taller line, only the Hindi one is named.
+- Its room in height is `max_height`, for all its lines at its design's line height. So a string isn't named just because its lines leave no room for another's marks.
 
 Say that a heading with a baseline of 21 shares a row with a badge that has a baseline of 14 in a line of 22. If the badge's ink is 3 pixels deep, it allows 19. A heading string that's 18 pixels tall isn't named, and one that's 21 is named with an excess of 2.
 
@@ -82,16 +104,18 @@ Beside a neighbor with little or no room to spare, ordinary strings are still na
 
 ## What's proved
 These are claims on the public calls in lineheights.stet. They go by the glyphs, keys and rows that you supplied, in exact arithmetic, and cover the vector code.
-- **Nothing is lost or misfiled.** `add_line` gives the slot that you named every glyph of an inked line, under its key, and changes no other slot. No later call drops a line or splits a row. A call fails only for an unknown slot, or `Catalog` for a repeated name.
+- **Nothing is lost or misfiled.** `add_line` gives the slot that you named every glyph of an inked line, under its key, and changes no other slot. If there's a `max_height`, it also counts the line toward its string, blank or not. No later call drops a line or splits a row. A call fails only for an unknown slot, or `Catalog` for a repeated name.
 - **Bounds are exact,** for a line and for a slot. They hold every inked glyph, and each edge touches one.
-- **Counts are exact.** `count_overflows` gives the lines and glyphs that a plain scan would, for a slot of any size.
-- **Every slot gets advice, and a recommended setting clips none of its glyphs at the top or bottom.** Its font size and line height are within the component's limits, and no line is wider than `max_width`. Keeping a line inside that width, and finding room for all the lines of a wrapped string, are up to you.
+- **Counts are exact.** `count_overflows` gives the lines, glyphs and tall strings that a plain scan would, for a slot of any size.
+- **Every slot gets advice, and a recommended setting clips none of its glyphs at the top or bottom.** Its font size and line height are within the component's limits, and no line is wider than `max_width`. Keeping a line inside that width is up to you.
+- **At a recommended setting, all the lines of every string fit in `max_height`,** and so does one line if there's no string.
+- **`longest` is right.** It's given just when the slot has a `max_height` and a string, with that string's exact number of lines. None has more, and any that was started earlier has fewer.
 - **A row has one baseline.** `share_row` joins the rows of the slots that you named, and no others. Either all of a row's slots fit on the same baseline, or none of them fits.
-- **A row is only refused if it can't fit,** so that no baseline has a safe setting for all its slots. Each slot's figures in `:needs` then hold its smallest text, on a baseline that's deep enough for the whole row, and no lower figure would.
-- **Every string that its design clips is a culprit.** So is one that's taller than its row allows, and no others are. They're in order of the excess that they report.
+- **A row is only refused if it can't fit,** so that no baseline has a safe setting for all its slots. Each slot's figures in `:needs` then hold its smallest text, on a baseline that's deep enough for the whole row, and no lower figure would. Likewise, the height is the least that holds all its strings, at that line height or its design's.
+- **Every string that its design clips is a culprit.** So is one whose ink is taller than its row allows, or whose lines pass `max_height` at its design's line height, and no others are. They're in order of the excess that they report.
 - **A row that keeps its designs' font sizes and line heights names only the strings that those designs clip.**
-- **The strings that aren't named need no extra room.** All those of a row would fit on one baseline, at their designs' font sizes and line heights. That they'd then be given those sizes is only tested.
-- **No index, sum or conversion in the package can panic.** It has three deliberate panics, at sizes that no machine has the memory for: 2^32 slots, 2^32 pages of glyphs, and 2^63 glyphs in a slot.
+- **The strings that aren't named need no extra room.** All those of a row would fit on one baseline, and within `max_height`, at their designs' font sizes and line heights. That they'd then be given those sizes is only tested.
+- **No index, sum or conversion in the package can panic.** It has four deliberate panics, at sizes far past any portal's: 2^32 slots, 2^32 pages of glyphs, 2^63 glyphs in a slot, and over 2^40 lines in a slot that has a `max_height`.
 
 The proofs are about calls that return, so they don't cover running out of memory or time. They take Stet's own libraries to do what they claim, including that parallel work gives a plain loop's result.
 
@@ -100,11 +124,11 @@ These are checked on small random portals, against a model that tries every sett
 - That a row gets the *best* of its safe settings, as described above, and so keeps a design that clips nothing.
 - That every slot keeps its design's font size and line height once the named strings are left out.
 - That a row fits once its limits are raised to the figures in `:needs`.
-- The pixels in each culprit's `excess`, that a wrapped string is named only once, and the order of ties.
+- The pixels in each culprit's `excess`, that a wrapped string is named only once, and the order of culprits that tie.
 
 The model checks the proved rules too, and the scripts in test/ run the built code on millions of glyphs.
 
-Ranges are checked at run time, where you make a value. An `InkBox` that's inside out, a baseline outside its line or a design outside its own limits panics there.
+Ranges are checked at run time, where you make a value. An `InkBox` that's inside out, a baseline outside its line or a design outside its own limits panics there, as when `max_height` is less than the design's line height.
 
 ## Speed
 `stet build bench/main.stet -o tmp/bench && tmp/bench 100000 10` checks a made-up portal ten times. It has twelve languages of 100,000 strings each in 200 components, which is 1.5 million lines and 42 million glyphs. One check takes about this long with AVX-512, and a little longer with AVX2:
@@ -115,6 +139,8 @@ Ranges are checked at run time, where you make a value. An `InkBox` that's insid
 | Each slot's bounds, and its overflows at 32 spacings | 35 ms | 25 ms |
 | Recommending 2,400 settings with all their culprits, and freeing everything | 70 ms | 35 ms |
 
-It needs about 245 MB beside the caller's own data. A catalog keeps about three bytes for each inked glyph, eight for each line, and one copy of each key. A line with ink over 65,535 units from its baseline takes sixteen bytes a glyph, and a slot may keep four for each glyph of its longest line.
+It needs about 250 MB beside the caller's own data. A catalog keeps about three bytes for each inked glyph, eight for each line, and one copy of each key. A line with ink over 65,535 units from its baseline takes sixteen bytes a glyph, and a slot may keep four for each glyph of its longest line.
+
+A third argument, as in `tmp/bench 100000 10 3`, gives every component a `max_height` of that many lines. That takes about 30% longer, and 45 MB more. Such a slot keeps 24 bytes for each string, or for each line at worst if its strings' lines are mixed together.
 
 Lines can be added in any order, but it's quickest to add one language at a time, with the keys in the same order for each. `count_overflows` and `recommend` use idle cores, and give the same answers on any number. Set `STET_CORES=1` to keep to one.
