@@ -1,9 +1,7 @@
 # Notes
 
 ## Open questions about the spec
-A program with no greatest height should build unchanged, in as little memory. The new fields all have defaults, but they still cost it two things. Are these acceptable?
-- A pattern that lists every field of a `Component`, `Advice`, `Limits`, `Excess` or `Overflows` needs a `..`, and printing one of them shows its new field.
-- The fourth side of an excess takes eight bytes for each culprit, and each slot takes about 100 more. That's about 2% on the benchmark.
+What should a grown line get when the next multiple of its step would pass its greatest line height, or make a string pass its greatest height? Rounding it would break rule 3 or 9, refusing the row would break rule 5, and shrinking its text would break rule 10. So it keeps the height that it would have with no step. A line of 22 with a step of 4 and a greatest line height of 23 stays 22, which is off the spacing scale, and the advice doesn't point that out. Is that acceptable?
 
 ## Rules that must always hold
 1. Ink bounds, in whole font units, are exactly those of a plain scan, and so are overflow counts.
@@ -15,6 +13,8 @@ A program with no greatest height should build unchanged, in as little memory. T
 7. If every slot of a row keeps its design's font size and line height, no other string is named.
 8. Had I left out the named strings, every slot of their row would have kept its design's font size and line height.
 9. At a recommended setting, all the lines of every string fit in its component's greatest height.
+10. A step never changes any slot's font size or baseline.
+11. A slot whose component has no step gets the same advice, whatever its neighbors' steps.
 
 ## Other rules
 - A box with neither width nor height is a space, and has no ink. A box that lacks only one of them is ink.
@@ -26,5 +26,6 @@ A program with no greatest height should build unchanged, in as little memory. T
 - Of strings with equally many lines, the longest is the one whose first line was added to the slot first.
 - Where a row's designs have different baselines, the one nearest the top counts as the design's in choosing a setting.
 - Of two baselines that are equally good, the one nearer the top is chosen.
+- A grown line is rounded up to its step only if that multiple is within its limits. Otherwise it gains no pixels at all.
 - Culprits are ranked by the sum of their excess. Ties go by component, then language, then the order in which the clipped lines were added. Every line of a string that's too tall counts as clipped, blank or not.
 - A wrapped string is named once, with the worst excess of its lines on each side.
