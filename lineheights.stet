@@ -21,6 +21,7 @@ import ./src/units
 
 pub type Pixels = units.Pixels
 pub type FontSize = units.FontSize
+pub type Step = units.Step
 pub type UnitsPerEm = units.UnitsPerEm
 pub type InkBox = ink.InkBox
 pub type Setting = cell.Setting

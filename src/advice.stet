@@ -163,7 +163,8 @@ fn verdicts(members: [read Translation], cells: [Cell]) -> List<Verdict> {
     return cells.map(cell => Verdict.needs(least_limits(cell, baseline)))
   }
 
-  settings.map(setting => Verdict.fits(setting))
+  // Lines are rounded last, so that no step has a say in the row's font sizes or baseline.
+  List.filled_by(cells.size, i => Verdict.fits(cells[i].round_to_step(settings[i])))
 }
 
 fn least_limits(cell: Cell, baseline: Size) -> Limits {

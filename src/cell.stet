@@ -1,7 +1,7 @@
 // Fits one language's text into one component, on a baseline that has already been chosen.
 
 import ./strings { LineCount, Tally }
-import ./units { FontSize, Pixels, Reach }
+import ./units { FontSize, Pixels, Reach, Step }
 
 // How to set a line of text. The baseline is measured down from the top of the line box.
 pub data Setting { font_size: FontSize, baseline: Pixels, line_height: Pixels }
@@ -15,6 +15,7 @@ pub data Component {
   max_line_height: Pixels,
   max_width: Pixels? = none,
   max_height: Pixels? = none,  // For all the lines of one string.
+  step: Step? = none,  // A line that grows is rounded up to a multiple of this, if there's room.
 }
   where min_font_size <= design.font_size
     and design.line_height <= max_line_height
@@ -99,4 +100,14 @@ pub fn Cell.setting_on(self, baseline: Pixels) -> Setting? {
   if font_size < @component.min_font_size { return none }
   line_height = max(design.line_height, baseline + @reach.below.pixels(font_size))
   Setting { font_size, baseline, line_height }
+}
+
+// Rounds a line that's taller than its design's up to the component's step. The limits come first,
+// so a line stays as it is if the next multiple would pass one of them.
+pub fn Cell.round_to_step(self, setting: Setting) -> Setting {
+  step = @component.step else return setting
+  if setting.line_height <= @component.design.line_height { return setting }
+
+  line_height = setting.line_height.round_up(step)
+  if line_height <= @tallest_line() { Setting { ..setting, line_height } } else { setting }
 }

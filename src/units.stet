@@ -10,6 +10,9 @@ pub type Pixels = Int where 0 <= it <= max_pixels
 // The size of the em, in pixels.
 pub type FontSize = Int where 1 <= it <= max_pixels
 
+// The distance between the heights of a spacing scale, in pixels.
+pub type Step = Int where 1 <= it <= max_pixels
+
 // A font's header stores this in 16 bits.
 pub type UnitsPerEm = Int where 1 <= it <= 65_535
 

@@ -4,7 +4,7 @@
 set -eu
 
 expected="Advice Catalog Component Culprit DuplicateSlot Excess FontSize InkBox Limits"
-expected="$expected LongestString Overflows Pixels Setting Slot UnitsPerEm UnknownSlot Verdict"
+expected="$expected LongestString Overflows Pixels Setting Slot Step UnitsPerEm UnknownSlot Verdict"
 expected="$expected ink_bounds"
 found=$(stet doc lineheights.stet | sed -n 's/^lineheights has: //p')
 
