@@ -145,6 +145,19 @@ fn Portal.best_on(self, slot: Slot, baseline: Int) -> Setting? {
   none
 }
 
+// Adds pixels under a grown line until it's on the scale, or adds none if it meets a limit first.
+fn Portal.rounded(self, slot: Slot, setting: Setting) -> Setting {
+  part = @component(slot)
+  step = part.step else return setting
+  if setting.line_height == part.design.line_height { return setting }
+  for line_height in setting.line_height..=part.max_line_height {
+    if part.max_height is some(room) and @most_lines(slot) * line_height > room { break }
+    if line_height % step == 0 { return Setting { ..setting, line_height } }
+  }
+
+  setting
+}
+
 // Returns a row's settings on each baseline that all of its slots can use.
 fn Portal.solutions(self, row: [Slot]) -> List<List<Setting>> {
   List
@@ -196,7 +209,7 @@ fn setting_for(plan: Map<Slot, Advice>, slot: Slot) -> Setting? {
 }
 
 test "no glyph is clipped, no text is too small, and no row is ragged" (seed: u32) {
-  portal = each(any_portal(seed), wrapped_portal(seed))
+  portal = each(any_portal(seed), wrapped_portal(seed), stepped_portal(seed))
   plan = portal.catalog().recommend()
   for line in portal.lines {
     setting = setting_for(plan, line.slot) else continue
@@ -212,7 +225,7 @@ test "no glyph is clipped, no text is too small, and no row is ragged" (seed: u3
 }
 
 test "each slot gets the best setting that there is" (seed: u32) {
-  expect_best_settings(each(any_portal(seed), wrapped_portal(seed)))
+  expect_best_settings(each(any_portal(seed), wrapped_portal(seed), stepped_portal(seed)))
 }
 
 // In any_portal, a row of several slots is often refused or has few baselines to choose from.
@@ -241,7 +254,8 @@ fn expect_best_settings(portal: Portal) {
   for slot in portal.slots() {
     row = portal.row_of(slot)
     solutions = portal.solutions(row).sorted_by(settings => portal.rank(row, settings))
-    expect setting_for(plan, slot) == solutions.first().map(settings => settings[0])
+    expect setting_for(plan, slot)
+      == solutions.first().map(settings => portal.rounded(slot, settings[0]))
   }
 }
 
@@ -272,7 +286,7 @@ test "the culprits are exactly the strings that the design clips, alone or on it
 }
 
 test "everything fits once the limits are raised to what's needed" (seed: u32) {
-  var portal = each(any_portal(seed), wrapped_portal(seed))
+  var portal = each(any_portal(seed), wrapped_portal(seed), stepped_portal(seed))
   for slot, advice in portal.catalog().recommend() {
     :needs(limits) = advice.verdict else continue
     for edit part in portal.components {
@@ -309,7 +323,7 @@ fn Portal.overflows(self, slot: Slot, baseline: Int, line_height: Int) -> Bool {
 }
 
 test "a row that can't fit is told the least limits that would do" (seed: u32) {
-  portal = each(any_portal(seed), untidy_portal(seed), wrapped_portal(seed))
+  portal = each(any_portal(seed), untidy_portal(seed), wrapped_portal(seed), stepped_portal(seed))
   for slot, advice in portal.catalog().recommend() {
     if advice.verdict is :needs(limits) { expect limits == portal.least_limits(slot) }
   }
@@ -434,7 +448,7 @@ fn untidy_portal(seed: u32) -> Portal {
 }
 
 test "every answer matches the model, however the lines arrive" (seed: u32, extreme: Setting) {
-  portal = each(untidy_portal(seed), wrapped_portal(seed))
+  portal = each(untidy_portal(seed), wrapped_portal(seed), stepped_portal(seed))
   expect_plain_bounds(portal)
   expect_plain_counts(portal, [extreme])
   expect_plain_culprits(portal)
@@ -442,7 +456,13 @@ test "every answer matches the model, however the lines arrive" (seed: u32, extr
 }
 
 test "sharing a row never hides a culprit, or makes its excess look smaller" (seed: u32) {
-  portal = each(mixed_row(seed), any_portal(seed), untidy_portal(seed), wrapped_portal(seed))
+  portal = each(
+    mixed_row(seed),
+    any_portal(seed),
+    untidy_portal(seed),
+    wrapped_portal(seed),
+    stepped_portal(seed),
+  )
   plan = portal.catalog().recommend()
   for slot, alone in Portal { ..portal, rows: [] }.catalog().recommend() {
     for culprit in alone.culprits {
@@ -528,6 +548,42 @@ test "each slot's longest string matches the model" (seed: u32) {
   }
 }
 
+// One of the other portals, where most components have a step, and some more room to grow.
+fn stepped_portal(seed: u32) -> Portal {
+  var rng = random.new(u64(seed) + 2)
+  var portal = match rng.below(3) {
+    0 => any_portal(seed)
+    1 => mixed_row(seed)
+    else => wrapped_portal(seed)
+  }
+
+  for edit part in portal.components {
+    if rng.below(4) > 0 { part.step = rng.between(1, 8) }
+    part.max_line_height += rng.below(6)
+  }
+
+  portal
+}
+
+test "a step changes nothing but the height of its own component's grown lines" (seed: u32) {
+  portal = stepped_portal(seed)
+  components = portal.components.map(part => Component { ..part, step: none })
+  without_steps = Portal { ..portal, components }.catalog().recommend()
+  for slot, advice in portal.catalog().recommend() {
+    part = portal.component(slot)
+    var expected = advice_for(without_steps, slot)
+    if part.step is some(step)
+        and expected.verdict is :fits(before)
+        and advice.verdict is :fits(after)
+        and before.line_height > part.design.line_height {
+      expect before.line_height <= after.line_height < before.line_height + step
+      expected.verdict = :fits(Setting { ..before, line_height: after.line_height })
+    }
+
+    expect advice == expected
+  }
+}
+
 // Whether each of these slots gets its design's font size and line height.
 fn Portal.keeps_designs(self, plan: Map<Slot, Advice>, slots: [Slot]) -> Bool {
   slots.all(slot => {
@@ -542,7 +598,13 @@ test "a row of large and small components matches the model" (seed: u32) {
 }
 
 test "a row that keeps its designs names only the strings that they clip" (seed: u32) {
-  portal = each(mixed_row(seed), any_portal(seed), untidy_portal(seed), wrapped_portal(seed))
+  portal = each(
+    mixed_row(seed),
+    any_portal(seed),
+    untidy_portal(seed),
+    wrapped_portal(seed),
+    stepped_portal(seed),
+  )
   plan = portal.catalog().recommend()
   for slot, advice in plan {
     if not portal.keeps_designs(plan, portal.row_of(slot)) { continue }
@@ -554,7 +616,13 @@ test "a row that keeps its designs names only the strings that they clip" (seed:
 }
 
 test "without the named strings, every slot keeps its design" (seed: u32) {
-  var portal = each(mixed_row(seed), any_portal(seed), untidy_portal(seed), wrapped_portal(seed))
+  var portal = each(
+    mixed_row(seed),
+    any_portal(seed),
+    untidy_portal(seed),
+    wrapped_portal(seed),
+    stepped_portal(seed),
+  )
   culprits = portal.catalog().recommend().values().flat_map(advice => advice.culprits.value)
   portal.lines.retain(line => not culprits.any(culprit => line.belongs_to(culprit)))
   expect portal.keeps_designs(portal.catalog().recommend(), portal.slots())
