@@ -24,11 +24,11 @@ pub data Advice {
   longest: LongestString? = none,  // Given if the slot has a max_height and a string.
 }
 
-// A setting has to be safe. A row that can fit is never refused, and one that can't isn't asked for
-// more than it takes.
+// A setting has to be safe, and have the best line height. A row that can fit is never refused, and
+// one that can't isn't asked for more than it takes.
 pub spec fn is_right(verdict: Verdict, member: Translation, members: [read Translation]) -> Bool {
   match verdict {
-    :fits(setting) => member.is_safe(setting)
+    :fits(setting) => member.is_safe(setting) and member.has_best_line(setting)
     :needs(limits) => not can_fit(members) and limits.are_least(member, members)
   }
 }

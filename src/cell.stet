@@ -30,6 +30,21 @@ pub spec fn Component.allows(self, setting: Setting) -> Bool {
     and @design.line_height <= setting.line_height <= @max_line_height
 }
 
+spec fn Component.needs_no_rounding(self, line_height: Int) -> Bool {
+  line_height == @design.line_height or if @step is some(step) { line_height % step == 0 }
+}
+
+// Whether `one` has the same font size and baseline as `other`, and a better line height. One that
+// needs no rounding is better, and after that, a shorter one is.
+pub spec fn Component.has_better_line(self, one: Setting, other: Setting) -> Bool {
+  if one.font_size != other.font_size or one.baseline != other.baseline { return false }
+  if @needs_no_rounding(one.line_height) == @needs_no_rounding(other.line_height) {
+    one.line_height < other.line_height
+  } else {
+    @needs_no_rounding(one.line_height)
+  }
+}
+
 // How many lines there has to be room for.
 pub fn Cell.line_count(self) -> LineCount { @longest?.lines else 1 }
 
@@ -57,6 +72,13 @@ pub spec fn Cell.accepts(self, setting: Setting) -> Bool {
     and if @component.max_width is some(room) { @reach.width.is_within(room, setting.font_size) }
 }
 
+// Whether a setting is accepted, and no shorter line would be at its font size and baseline.
+pub spec fn Cell.is_shortest(self, setting: Setting) -> Bool {
+  @accepts(setting)
+    and (setting.line_height == @component.design.line_height
+      or not @reach.below.is_within(setting.line_height - 1 - setting.baseline, setting.font_size))
+}
+
 // Whether the smallest text fits the tallest line on this baseline.
 pub spec fn Cell.can_use(self, baseline: Int) -> Bool {
   size = @component.min_font_size
@@ -76,7 +98,7 @@ pub fn Cell.allowed_baseline(self) -> Pixels {
 // Returns the setting on this baseline that has the largest text, and then the shortest line.
 pub fn Cell.setting_on(self, baseline: Pixels) -> Setting? {
   claim (result is not none) == @can_use(baseline)
-  claim if result is some(setting) { setting.baseline == baseline and @accepts(setting) }
+  claim if result is some(setting) { setting.baseline == baseline and @is_shortest(setting) }
   claim every other: Setting {
     if other.baseline == baseline and @accepts(other) {
       result is some(setting) and setting.font_size >= other.font_size
@@ -105,6 +127,13 @@ pub fn Cell.setting_on(self, baseline: Pixels) -> Setting? {
 // Rounds a line that's taller than its design's up to the component's step. The limits come first,
 // so a line stays as it is if the next multiple would pass one of them.
 pub fn Cell.round_to_step(self, setting: Setting) -> Setting {
+  proved require @is_shortest(setting)
+  claim result.font_size == setting.font_size and result.baseline == setting.baseline
+  claim @accepts(result)
+  claim every other: Setting {
+    if @accepts(other) { not @component.has_better_line(other, result) }
+  }
+
   step = @component.step else return setting
   if setting.line_height <= @component.design.line_height { return setting }
 

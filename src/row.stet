@@ -62,10 +62,10 @@ pub fn fit(cells: [Cell]) -> List<Setting>? {
   best
 }
 
-// Every cell accepts its setting, and they all have the same baseline.
+// Every cell accepts its setting, with no height to spare, and they all have the same baseline.
 pub spec fn is_solution(cells: [Cell], settings: [Setting]) -> Bool {
   settings.size == cells.size and every i in 0..cells.size {
-    cells[i].accepts(settings[i]) and settings[i].baseline == settings[0].baseline
+    cells[i].is_shortest(settings[i]) and settings[i].baseline == settings[0].baseline
   }
 }
 

@@ -182,6 +182,13 @@ pub spec fn Translation.is_safe(self, setting: Setting) -> Bool {
     and every line in @lines { line.is_inside(setting, @component.max_width) }
 }
 
+// Whether no safe line height is better than a setting's, at its font size and baseline.
+pub spec fn Translation.has_best_line(self, setting: Setting) -> Bool {
+  every other: Setting {
+    if @is_safe(other) { not @component.has_better_line(other, setting) }
+  }
+}
+
 // Whether so many pixels hold all the lines of each string, and one line even if there's no string.
 pub spec fn Translation.fits_height(self, room: Int, line_height: Int) -> Bool {
   line_height <= room
