@@ -59,6 +59,25 @@ for slot, advice in catalog.recommend() {
 hi: 2 lines of note at Setting { font_size: 16, baseline: 16, line_height: 22 }
 ta: 3 lines of note at Setting { font_size: 14, baseline: 15, line_height: 20 }
 ```
+To round the lines that grow up to your spacing scale, give the component a `step`. Without one, Hindi would get a line height of 22 here.
+```stet
+design = Setting { font_size: 16, baseline: 15, line_height: 19 }
+card = Component { name: "card", design, min_font_size: 14, max_line_height: 40, step: 4 }
+var catalog = Catalog(["en", "hi"], [card])
+
+plain = InkBox { left: 0, bottom: -200, right: 500, top: 750 }
+marked = InkBox { left: 0, bottom: -350, right: 500, top: 1000 }
+catalog.add_line(Slot("en", "card"), "note", 1000, [plain])
+catalog.add_line(Slot("hi", "card"), "note", 1000, [marked])
+
+for slot, advice in catalog.recommend() {
+  if advice.verdict is :fits(setting) { Console.print("{slot.language}: {setting}") }
+}
+```
+```text
+en: Setting { font_size: 16, baseline: 15, line_height: 19 }
+hi: Setting { font_size: 16, baseline: 16, line_height: 24 }
+```
 There's a longer example in demo/, which `stet build demo/main.stet -o tmp/demo` builds.
 
 A *slot* is one language in one component.
@@ -77,10 +96,11 @@ A call fails with `UnknownSlot`, and changes nothing, if the catalog has no such
 
 ## Units
 - **Glyph boxes** are in whole font units, as 32-bit numbers. The line starts at x = 0, the baseline is y = 0, and **y grows upward**. Use `InkBox.from_edges` on outside data, since it returns none for a box that's inside out. Lines may differ in `units_per_em`, but if one line mixes fonts, scale its boxes to one em and round outward.
-- **Settings and limits** are in whole pixels, up to 65,535. The baseline is measured down from the top of the line box. For finer steps, give them all in a smaller unit, such as quarter pixels. Hinting and effects such as shadows aren't allowed for unless your boxes include them.
+- **Settings and limits** are in whole pixels, up to 65,535. The baseline is measured down from the top of the line box. For more precision, give them all in a smaller unit, such as quarter pixels. Hinting and effects such as shadows aren't allowed for unless your boxes include them.
 - **`max_line_height`** is for one line.
 - **`max_height`** is optional, and is for a whole string. That's all the lines that were added to a slot under one key, in any order and any fonts, blank ones included. Its height is their number times the line height, wherever its ink ends, and may equal the limit. A slot with no strings needs room for one line.
 - **`max_width`** is optional. A line's width covers its ink and its start. A setting has no indent, so you place each line sideways. If ink hangs to the left of the start, there's room for it, but you have to move that line right by as much. `ink_bounds(glyphs)` of that line says how far. If you round the move up to a whole pixel, give a `max_width` that's one less.
+- **`step`** is optional, and is in whole pixels from 1 to 65,535. Its multiples are counted from zero.
 
 ## How a setting is chosen
 The font size stays between `min_font_size` and the design's, and the line height between the design's and `max_line_height`. No string may be taller than `max_height`. A shared baseline is that of each slot's first line, so one slot's long string can make a neighbor's text shrink. Of all the settings that are left and clip nothing, a row gets those with:
@@ -89,6 +109,12 @@ The font size stays between `min_font_size` and the design's, and the line heigh
 3. then the baseline nearest the design's.
 
 If there are none, every slot of that row gets `:needs`, with the least `max_line_height` and `max_width` that it takes for the row to fit. A slot that has a `max_height` is also told the least `height`, which is its longest string's lines times that line height or its design's, whichever is more. Raise the limits that are lower than those. A figure can be over 65,535, as when `units_per_em` is far too small, and no limit can be raised that far. The height is an i128, so that it's exact even then. Other rows still get their settings.
+
+## Rounding to a step
+Once a row's settings are chosen, each line that's taller than its design's is rounded up to a multiple of its own component's `step`, if that has one. A height that's already a multiple stays, and the added pixels go below the baseline.
+- A line that keeps its design's height is left alone, even if that isn't a multiple, and even if its baseline moves.
+- **Your limits come first.** If the next multiple would pass `max_line_height`, or make a string pass `max_height`, the line isn't rounded at all. So with a step of 4 and a `max_line_height` of 23, a line of 22 stays 22. The advice doesn't point that out, so if it matters, test whether a grown line's height is a multiple.
+- A step changes nothing else: no font size or baseline, no other component's advice, and no culprits, `longest`, figures in `:needs` or ink bounds. `count_overflows` takes its candidates just as you give them.
 
 ## Which strings are named
 The `culprits` are the strings of the slot's row that pass their room on some side, worst first. Each one's `excess` gives the pixels by which it does so above, below, across and in height. It's all measured at the designs' font sizes, with ink rounded outward to whole pixels.
@@ -109,6 +135,7 @@ These are claims on the public calls in lineheights.stet. They go by the glyphs,
 - **Counts are exact.** `count_overflows` gives the lines, glyphs and tall strings that a plain scan would, for a slot of any size.
 - **Every slot gets advice, and a recommended setting clips none of its glyphs at the top or bottom.** Its font size and line height are within the component's limits, and no line is wider than `max_width`. Keeping a line inside that width is up to you.
 - **At a recommended setting, all the lines of every string fit in `max_height`,** and so does one line if there's no string.
+- **A grown line is rounded up to its step whenever its limits leave room.** Of the line heights that are safe at a slot's recommended font size and baseline, it gets the least that's its design's or a multiple of its step. If there's no such height, or no step, it gets the least of them all.
 - **`longest` is right.** It's given just when the slot has a `max_height` and a string, with that string's exact number of lines. None has more, and any that was started earlier has fewer.
 - **A row has one baseline.** `share_row` joins the rows of the slots that you named, and no others. Either all of a row's slots fit on the same baseline, or none of them fits.
 - **A row is only refused if it can't fit,** so that no baseline has a safe setting for all its slots. Each slot's figures in `:needs` then hold its smallest text, on a baseline that's deep enough for the whole row, and no lower figure would. Likewise, the height is the least that holds all its strings, at that line height or its design's.
@@ -123,12 +150,13 @@ The proofs are about calls that return, so they don't cover running out of memor
 These are checked on small random portals, against a model that tries every setting on every glyph (tests/model.tests):
 - That a row gets the *best* of its safe settings, as described above, and so keeps a design that clips nothing.
 - That every slot keeps its design's font size and line height once the named strings are left out.
+- That steps don't change which font sizes and baseline a row gets, or the advice for a slot that has no step. Each portal is also compared with a copy that has no steps.
 - That a row fits once its limits are raised to the figures in `:needs`.
 - The pixels in each culprit's `excess`, that a wrapped string is named only once, and the order of culprits that tie.
 
 The model checks the proved rules too, and the scripts in test/ run the built code on millions of glyphs.
 
-Ranges are checked at run time, where you make a value. An `InkBox` that's inside out, a baseline outside its line or a design outside its own limits panics there, as when `max_height` is less than the design's line height.
+Ranges are checked at run time, where you make a value. An `InkBox` that's inside out, a baseline outside its line, a `step` of 0 or a design outside its own limits panics there, as when `max_height` is less than the design's line height.
 
 ## Speed
 `stet build bench/main.stet -o tmp/bench && tmp/bench 100000 10` checks a made-up portal ten times. It has twelve languages of 100,000 strings each in 200 components, which is 1.5 million lines and 42 million glyphs. One check takes about this long with AVX-512, and a little longer with AVX2:
