@@ -130,16 +130,18 @@ Beside a neighbor with little or no room to spare, ordinary strings are still na
 
 ## What's proved
 These are claims on the public calls in lineheights.stet. They go by the glyphs, keys and rows that you supplied, in exact arithmetic, and cover the vector code.
+
+A setting is *safe* for a slot if it keeps to all the component's limits, and clips no glyph at the top or bottom. The proofs don't say which safe font sizes and baseline a row gets, so it's only tested that text never shrinks without need.
 - **Nothing is lost or misfiled.** `add_line` gives the slot that you named every glyph of an inked line, under its key, and changes no other slot. If there's a `max_height`, it also counts the line toward its string, blank or not. No later call drops a line or splits a row. A call fails only for an unknown slot, or `Catalog` for a repeated name.
 - **Bounds are exact,** for a line and for a slot. They hold every inked glyph, and each edge touches one.
-- **Counts are exact.** `count_overflows` gives the lines, glyphs and tall strings that a plain scan would, for a slot of any size.
-- **Every slot gets advice, and a recommended setting clips none of its glyphs at the top or bottom.** Its font size and line height are within the component's limits, and no line is wider than `max_width`. Keeping a line inside that width is up to you.
+- **Counts are exact.** `count_overflows` gives the lines, glyphs and tall strings that a plain scan would, for a slot of any size. It doesn't count lines that are too wide.
+- **Every slot gets advice, and a recommended setting is safe.** Its text is never below `min_font_size`, and no line is wider than `max_width`. But if ink hangs to the left of a line's start, you have to move that line right to keep it inside.
 - **At a recommended setting, all the lines of every string fit in `max_height`,** and so does one line if there's no string.
-- **A grown line is rounded up to its step whenever its limits leave room.** Of the line heights that are safe at a slot's recommended font size and baseline, it gets the least that's its design's or a multiple of its step. If there's no such height, or no step, it gets the least of them all.
+- **A grown line is rounded up to its step whenever its limits leave room.** At its recommended font size and baseline, a slot keeps its design's line height if that's safe. Otherwise it gets the least safe multiple of its step. If it has no step, or no multiple is safe, it gets the least safe height.
 - **`longest` is right.** It's given just when the slot has a `max_height` and a string, with that string's exact number of lines. None has more, and any that was started earlier has fewer.
 - **A row has one baseline.** `share_row` joins the rows of the slots that you named, and no others. Either all of a row's slots fit on the same baseline, or none of them fits.
-- **A row is only refused if it can't fit,** so that no baseline has a safe setting for all its slots. Each slot's figures in `:needs` then hold its smallest text, on a baseline that's deep enough for the whole row, and no lower figure would. Likewise, the height is the least that holds all its strings, at that line height or its design's.
-- **Every string that its design clips is a culprit.** So is one whose ink is taller than its row allows, or whose lines pass `max_height` at its design's line height, and no others are. They're in order of the excess that they report.
+- **A row is only refused if no baseline has a safe setting for all its slots.** The line height and width in `:needs` are then the least that hold the slot's smallest text, on a baseline that's deep enough for the whole row. The height is the least that holds its longest string, at that line height or its design's, whichever is more.
+- **Every string that its design clips is a culprit.** So is one whose ink is taller than its row allows, or whose lines pass `max_height` at its design's line height, and no others are. That the worst come first is only partly proved: they're sorted by their total excess, but working out that total is only tested.
 - **A row that keeps its designs' font sizes and line heights names only the strings that those designs clip.**
 - **The strings that aren't named need no extra room.** All those of a row would fit on one baseline, and within `max_height`, at their designs' font sizes and line heights. That they'd then be given those sizes is only tested.
 - **No index, sum or conversion in the package can panic.** It has four deliberate panics, at sizes far past any portal's: 2^32 slots, 2^32 pages of glyphs, 2^63 glyphs in a slot, and over 2^40 lines in a slot that has a `max_height`.
@@ -152,7 +154,7 @@ These are checked on small random portals, against a model that tries every sett
 - That every slot keeps its design's font size and line height once the named strings are left out.
 - That steps don't change which font sizes and baseline a row gets, or the advice for a slot that has no step. Each portal is also compared with a copy that has no steps.
 - That a row fits once its limits are raised to the figures in `:needs`.
-- The pixels in each culprit's `excess`, that a wrapped string is named only once, and the order of culprits that tie.
+- The pixels in each culprit's `excess` and their total, that a wrapped string is named only once, and the order of culprits that tie.
 
 The model checks the proved rules too, and the scripts in test/ run the built code on millions of glyphs.
 
