@@ -15,6 +15,8 @@ What should a grown line get when the next multiple of its step would pass its g
 9. At a recommended setting, all the lines of every string fit in its component's greatest height.
 10. A step never changes any slot's font size or baseline.
 11. A slot whose component has no step gets the same advice, whatever its neighbors' steps.
+12. If all of a candidate's counts are zero, it clips no glyph at the top or bottom, no line is too wide, and no string is too tall.
+13. All the counts of a recommended setting are zero.
 
 ## Other rules
 - A box with neither width nor height is a space, and has no ink. A box that lacks only one of them is ink.

@@ -242,6 +242,18 @@ pub fn Catalog.count_overflows(self, slot: Slot, candidates: [Setting]) -> List<
     if member.slot == slot { succeeds and member.has_overflows(candidates, result) }
   }
 
+  // All zeros means that no text is cut off. A safe setting gets them, so a recommended one does.
+  claim every member in @translations {
+    every i, candidate in candidates {
+      if succeeds and member.slot == slot {
+        result[i].is_clean() == member.shows_all(candidate)
+          and if member.is_safe(candidate) { result[i].is_clean() }
+      }
+    }
+  } by {
+    translation.clean_means_shown(member, candidates, result, i)
+  }
+
   @translations[@index_of(slot)].count_overflows(@store, candidates)
 }
 

@@ -21,6 +21,9 @@ pub fn Slot.new(language: Str, component: Str) -> Slot { Slot { language, compon
 // would be taller than max_height.
 pub data Overflows { lines: Int, glyphs: Int, tall_strings: Int = 0 }
 
+// Whether every count is zero.
+pub spec fn Overflows.is_clean(self) -> Bool { self == Overflows { lines: 0, glyphs: 0 } }
+
 // The ink of the lines that are measured in the same font units.
 type FontInk { bounds: InkBox, widest: FontUnits = 0, glyphs: Spans = Spans.new() }
 
@@ -180,6 +183,14 @@ pub spec fn Translation.is_safe(self, setting: Setting) -> Bool {
   @component.allows(setting)
     and (if @component.max_height is some(room) { @fits_height(room, setting.line_height) })
     and every line in @lines { line.is_inside(setting, @component.max_width) }
+}
+
+// Whether a setting cuts off none of the text, even if the component doesn't allow its sizes.
+pub spec fn Translation.shows_all(self, setting: Setting) -> Bool {
+  (every line in @lines { line.is_inside(setting, @component.max_width) })
+    and if @component.max_height is some(room) {
+      every key in @strings.keys { @strings.lines_of(key) * setting.line_height <= room }
+    }
 }
 
 // Whether no safe line height is better than a setting's, at its font size and baseline.

@@ -6,6 +6,7 @@ import random { Rng }
 import /bench/portal as benchmark
 
 const languages: List<Text> = ["en", "hi", "te"]
+const all_zero = Overflows { lines: 0, glyphs: 0 }
 
 data Line { slot: Slot, key: Text, units_per_em: Int, glyphs: List<InkBox> }
 data Portal { components: List<Component>, lines: List<Line>, rows: List<List<Slot>> }
@@ -349,6 +350,39 @@ fn expect_plain_counts(portal: Portal, others: List<Setting>) {
     })
 
     expect catalog.count_overflows(slot, candidates) == expected
+  }
+}
+
+test "a candidate's counts are all zero just when it cuts nothing off" (seed: u32) {
+  portal = each(any_portal(seed), wrapped_portal(seed))
+  catalog = portal.catalog()
+
+  // These have room for nearly any glyph's top and bottom, so that the other limits decide.
+  roomy = List.filled_by(14, n => Setting {
+    font_size: n + 1,
+    baseline: 2 * n + 1,
+    line_height: 3 * n + 2,
+  })
+
+  candidates = portal.components.map(part => part.design) + roomy
+  for slot in portal.slots() {
+    lines = portal.lines.filter(line => line.slot == slot)
+    for i, counts in catalog.count_overflows(slot, candidates) {
+      is_cut_off = lines.any(line => {
+        portal.clips(line, candidates[i])
+          or portal.excess_height(line, candidates[i].line_height) > 0
+      })
+
+      expect (counts != all_zero) == is_cut_off
+    }
+  }
+}
+
+test "all the counts of a recommended setting are zero" (seed: u32) {
+  catalog = each(any_portal(seed), wrapped_portal(seed), stepped_portal(seed)).catalog()
+  for slot, advice in catalog.recommend() {
+    :fits(setting) = advice.verdict else continue
+    expect catalog.count_overflows(slot, [setting]) == [all_zero]
   }
 }
 

@@ -179,3 +179,26 @@ proof fn counts_every_line(member: Translation, end: Int, setting: Setting) {
     line_overflows(member.lines[end - 1], setting)
   }
 }
+
+// The counts leave out no way in which text can be cut off.
+pub proof fn clean_means_shown(
+  member: Translation,
+  candidates: [Setting],
+  found: [Overflows],
+  index: Int,
+) {
+  require member.has_overflows(candidates, found), 0 <= index < candidates.size
+
+  spec candidate = candidates[index]
+  claim found[index].is_clean() == member.shows_all(candidate)
+
+  prove every each in member.lines {
+    (each.overflowing_glyphs(candidate) == 0)
+      == (each.fits_above(candidate.baseline, candidate.font_size)
+        and each.fits_below(candidate.line_height - candidate.baseline, candidate.font_size))
+  }
+
+  prove (found[index].tall_strings == 0) == if member.component.max_height is some(room) {
+    every key in member.strings.keys { member.strings.lines_of(key) * candidate.line_height <= room }
+  }
+}
