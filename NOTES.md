@@ -4,7 +4,7 @@
 What should a grown line get when the next multiple of its step would pass its greatest line height, or make a string pass its greatest height? Rounding it would break rule 3 or 9, refusing the row would break rule 5, and shrinking its text would break rule 10. So it keeps the height that it would have with no step. A line of 22 with a step of 4 and a greatest line height of 23 stays 22, which is off the spacing scale, and the advice doesn't point that out. Is that acceptable?
 
 ## Rules that must always hold
-1. Ink bounds, in whole font units, are exactly those of a plain scan, and so are overflow counts.
+1. Ink bounds, in whole font units, are exactly those of a plain scan, and so are the counts of clipped lines and glyphs, tall strings and wide lines.
 2. A recommended setting never clips a glyph that I supplied.
 3. My text is never made smaller than its minimum size, and never outgrows its component's limits.
 4. Languages on a shared row always have the same baseline.

@@ -89,8 +89,10 @@ A *slot* is one language in one component.
 | `add_line(slot, key, units_per_em, glyphs)` | Measures a line. Add each line of a wrapped string under the same key. |
 | `share_row(slots)` | Gives any set of slots one baseline. Their line boxes start at the same top edge. Rows with a slot in common become one. |
 | `ink_bounds(slot)` | Returns the box around all the slot's ink, for each `units_per_em` in use. |
-| `count_overflows(slot, candidates)` | Counts the lines and glyphs that each `Setting` would clip at the top or bottom. Its `tall_strings` counts the strings that would pass `max_height`, or is 0 if there's none. |
+| `count_overflows(slot, candidates)` | Counts the lines and glyphs that each `Setting` would clip at the top or bottom. Its `tall_strings` counts the strings that would pass `max_height`, and its `wide_lines` the lines that would pass `max_width`. Each is 0 if there's no such limit. |
 | `recommend()` | Returns `Advice` for every slot. If the slot has a `max_height` and a string, `longest` gives the string with the most lines, or of equals, the one that was started first. |
+
+A candidate is counted as you give it, even at a font size above the design's or below `min_font_size`. So all zeros means that it cuts off no text, and not that the component allows its sizes. Each line of a wrapped string counts by itself in `wide_lines`, and one that's also clipped at the top or bottom is in `lines` too.
 
 A call fails with `UnknownSlot`, and changes nothing, if the catalog has no such slot.
 
@@ -99,7 +101,7 @@ A call fails with `UnknownSlot`, and changes nothing, if the catalog has no such
 - **Settings and limits** are in whole pixels, up to 65,535. The baseline is measured down from the top of the line box. For more precision, give them all in a smaller unit, such as quarter pixels. Hinting and effects such as shadows aren't allowed for unless your boxes include them.
 - **`max_line_height`** is for one line.
 - **`max_height`** is optional, and is for a whole string. That's all the lines that were added to a slot under one key, in any order and any fonts, blank ones included. Its height is their number times the line height, wherever its ink ends, and may equal the limit. A slot with no strings needs room for one line.
-- **`max_width`** is optional. A line's width covers its ink and its start. A setting has no indent, so you place each line sideways. If ink hangs to the left of the start, there's room for it, but you have to move that line right by as much. `ink_bounds(glyphs)` of that line says how far. If you round the move up to a whole pixel, give a `max_width` that's one less.
+- **`max_width`** is optional. A line's width covers its ink and its start, and may equal the limit. A blank line is never too wide. A setting has no indent, so you place each line sideways. If ink hangs to the left of the start, there's room for it, but you have to move that line right by as much. `ink_bounds(glyphs)` of that line says how far. If you round the move up to a whole pixel, give a `max_width` that's one less.
 - **`step`** is optional, and is in whole pixels from 1 to 65,535. Its multiples are counted from zero.
 
 ## How a setting is chosen
@@ -134,7 +136,8 @@ These are claims on the public calls in lineheights.stet. They go by the glyphs,
 A setting is *safe* for a slot if it keeps to all the component's limits, and clips no glyph at the top or bottom. The proofs don't say which safe font sizes and baseline a row gets, so it's only tested that text never shrinks without need.
 - **Nothing is lost or misfiled.** `add_line` gives the slot that you named every glyph of an inked line, under its key, and changes no other slot. If there's a `max_height`, it also counts the line toward its string, blank or not. No later call drops a line or splits a row. A call fails only for an unknown slot, or `Catalog` for a repeated name.
 - **Bounds are exact,** for a line and for a slot. They hold every inked glyph, and each edge touches one.
-- **Counts are exact.** `count_overflows` gives the lines, glyphs and tall strings that a plain scan would, for a slot of any size. It doesn't count lines that are too wide.
+- **Counts are exact.** `count_overflows` gives the clipped lines, clipped glyphs, tall strings and wide lines that a plain scan would, for a slot of any size.
+- **A candidate's counts are all zero just when it cuts off no text:** it clips no glyph at the top or bottom, no line is wider than `max_width`, and no string is taller than `max_height`. You still have to move a line whose ink hangs to the left of its start. A recommended setting always gets all zeros.
 - **Every slot gets advice, and a recommended setting is safe.** Its text is never below `min_font_size`, and no line is wider than `max_width`. But if ink hangs to the left of a line's start, you have to move that line right to keep it inside.
 - **At a recommended setting, all the lines of every string fit in `max_height`,** and so does one line if there's no string.
 - **A grown line is rounded up to its step whenever its limits leave room.** At its recommended font size and baseline, a slot keeps its design's line height if that's safe. Otherwise it gets the least safe multiple of its step. If it has no step, or no multiple is safe, it gets the least safe height.
@@ -169,7 +172,7 @@ Ranges are checked at run time, where you make a value. An `InkBox` that's insid
 | Each slot's bounds, and its overflows at 32 spacings | 35 ms | 25 ms |
 | Recommending 2,400 settings with all their culprits, and freeing everything | 70 ms | 35 ms |
 
-It needs about 250 MB beside the caller's own data. A catalog keeps about three bytes for each inked glyph, eight for each line, and one copy of each key. A line with ink over 65,535 units from its baseline takes sixteen bytes a glyph, and a slot may keep four for each glyph of its longest line.
+It needs about 250 MB beside the caller's own data. A catalog keeps about three bytes for each inked glyph, eight for each line, or ten if it has a `max_width`, and one copy of each key. A line with ink over 65,535 units from its baseline takes sixteen bytes a glyph, and a slot may keep four for each glyph of its longest line.
 
 A third argument, as in `tmp/bench 100000 10 3`, gives every component a `max_height` of that many lines. That takes about 30% longer, and 45 MB more. Such a slot keeps 24 bytes for each string, or for each line at worst if its strings' lines are mixed together.
 

@@ -234,7 +234,8 @@ pub fn Catalog.ink_bounds(self, slot: Slot) -> Map<UnitsPerEm, InkBox> fails Unk
 }
 
 // For each candidate, counts the slot's lines and glyphs that it would clip at the top or bottom,
-// and the strings that would be taller than max_height.
+// the strings that would be taller than max_height, and the lines that would be wider than
+// max_width.
 pub fn Catalog.count_overflows(self, slot: Slot, candidates: [Setting]) -> List<Overflows>
     fails UnknownSlot {
   claim succeeds == @has(slot)

@@ -41,6 +41,11 @@ pub fn Excess.union(self, other: Excess) -> Excess {
 
 pub inline fn Line.reach(self) -> Reach { Reach.of_line(@bounds, @units_per_em) }
 
+// Returns the largest font size at which so many pixels hold the line's width, or 0 if none does.
+pub inline fn Line.largest_size(self, room: Pixels) -> u16 {
+  u16(@reach().width.largest_size(room, units.max_pixels))
+}
+
 // What it means for none of a line's glyphs to be clipped.
 pub spec fn Line.is_inside(self, setting: Setting, max_width: Pixels?) -> Bool {
   @fits_above(setting.baseline, setting.font_size)

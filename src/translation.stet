@@ -10,16 +10,16 @@ import ./planes { Gauge, Room, Store }
 import ./records { Placed, Records }
 import ./spans { Spans }
 import ./strings { LineCount, Strings, Tally }
-import ./units { FontUnits, Length, Pixels, Reach, UnitsPerEm }
+import ./units { FontSize, FontUnits, Length, Pixels, Reach, UnitsPerEm }
 
 // Names one language in one component.
 pub data Slot { language: Text, component: Text }
 
 pub fn Slot.new(language: Str, component: Str) -> Slot { Slot { language, component } }
 
-// How many lines and glyphs would cross the top or the bottom of the line box, and how many strings
-// would be taller than max_height.
-pub data Overflows { lines: Int, glyphs: Int, tall_strings: Int = 0 }
+// How many lines and glyphs would cross the top or the bottom of the line box, how many strings
+// would be taller than max_height, and how many lines would be wider than max_width.
+pub data Overflows { lines: Int, glyphs: Int, tall_strings: Int = 0, wide_lines: Int = 0 }
 
 // Whether every count is zero.
 pub spec fn Overflows.is_clean(self) -> Bool { self == Overflows { lines: 0, glyphs: 0 } }
@@ -65,6 +65,7 @@ pub type Translation {
   fonts: Map<UnitsPerEm, FontInk> = Map(),
   last_font: Size = 0,
   records: Records = Records(),
+  largest_sizes: List<u16> = [],  // Each line's largest font size within max_width, if it's given.
   pub readonly strings: Strings = Strings(),  // This stays empty if there's no max_height.
   pub readonly lines: ProofOnly<List<Line>> = proof_only([]),
 }
@@ -74,6 +75,10 @@ pub type Translation {
   claim every units_per_em, font in @fonts { font.is_tight(units_per_em, @lines) }
   claim every units_per_em, font in @fonts { font.glyphs.boxes == glyphs_in(@lines, units_per_em) }
   claim @component.max_height is not none or @strings.keys.is_empty()
+  claim if @component.max_width is some(room) {
+    @largest_sizes.size == @lines.size
+      and every i, line in @lines { @largest_sizes[i] == line.largest_size(room) }
+  }
   claim @records.all.size == @lines.size
   claim every i, record in @records.all {
     record.font < @fonts.size
@@ -116,6 +121,7 @@ pub inline fn Translation.add_line(
   font.widest = max(font.widest, line.reach().width.units)
 
   @records.add(line.record(@last_font, @component.design.font_size, @component.max_width))
+  if @component.max_width is some(room) { @largest_sizes.push(line.largest_size(room)) }
   @lines = proof_only(@lines + [line])
 }
 
@@ -265,11 +271,17 @@ pub spec fn Translation.has_overflows(self, candidates: [Setting], found: [Overf
     found[i].lines == @lines.count(line => line.overflowing_glyphs(candidate) > 0)
       and found[i].glyphs == @lines.sum(line => line.overflowing_glyphs(candidate))
       and found[i].tall_strings == @too_tall_at(candidate.line_height)
+      and found[i].wide_lines == @too_wide_at(candidate.font_size)
   }
 }
 
 spec fn Translation.too_tall_at(self, line_height: Int) -> Int {
   if @component.max_height is some(room) { @strings.taller_than(room, line_height) } else { 0 }
+}
+
+spec fn Translation.too_wide_at(self, size: Int) -> Int {
+  room = @component.max_width else return 0
+  @lines.count(line => not line.fits_across(room, size))
 }
 
 pub fn Translation.count_overflows(self, store: Store, candidates: [Setting]) -> List<Overflows> {
@@ -307,10 +319,12 @@ pub fn Translation.count_overflows(self, store: Store, candidates: [Setting]) ->
   }
 
   line_counts = @strings.line_counts()
+  wide_lines = @count_wide(candidates)
   List.filled_by(totals.size, i => Overflows {
     ..totals[i],
     lines: totals[i].lines + @count_large(candidates[i]),
     tall_strings: @count_tall(line_counts, candidates[i]),
+    wide_lines: wide_lines[i],
   })
 }
 
@@ -324,6 +338,29 @@ fn Translation.count_tall(self, line_counts: [LineCount], candidate: Setting) ->
   prove line_counts.count(lines => lines * candidate.line_height > room)
     == line_counts.size - fitting
   line_counts.size - fitting
+}
+
+// Candidates often have a font size in common, which is counted once.
+fn Translation.count_wide(self, candidates: [Setting]) -> List<Size> {
+  claim result.size == candidates.size
+  claim every i, candidate in candidates { result[i] == @too_wide_at(candidate.font_size) }
+
+  if @component.max_width is none { return List.filled(candidates.size, 0) }
+
+  var counted = Map<FontSize, Size>()
+  candidates.map(candidate => {
+    invariant every size, count in counted { count == @too_wide_at(size) }
+
+    counted.get_or_insert_by(candidate.font_size, () => @count_wide_at(candidate.font_size))
+  })
+}
+
+simd fn Translation.count_wide_at(self, size: FontSize) -> Size {
+  proved require @component.max_width is not none
+  claim result == @too_wide_at(size)
+
+  proof sizes_count_as_lines(@largest_sizes, @lines, @component.max_width else 0, size)
+  @largest_sizes.count(largest => largest < u16(size))
 }
 
 // Counts one font's glyphs, and those of its lines that are packed.

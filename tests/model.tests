@@ -106,9 +106,12 @@ fn Line.overflowing_glyphs(self, setting: Setting) -> Int {
 }
 
 fn Portal.clips(self, line: Line, setting: Setting) -> Bool {
-  if line.overflowing_glyphs(setting) > 0 { return true }
+  line.overflowing_glyphs(setting) > 0 or @is_too_wide(line, setting.font_size)
+}
+
+fn Portal.is_too_wide(self, line: Line, font_size: Int) -> Bool {
   max_width = @component(line.slot).max_width else return false
-  line.is_too_wide(setting.font_size, max_width)
+  line.is_too_wide(font_size, max_width)
 }
 
 fn Line.is_too_wide(self, font_size: Int, room: Int) -> Bool {
@@ -334,6 +337,18 @@ test "overflow counts match a plain scan" (seed: u32, extreme: Setting) {
   expect_plain_counts(any_portal(seed), [extreme])
 }
 
+test "counts match a plain scan at font sizes that repeat, in any order" (seed: u32) {
+  var rng = random.new(seed)
+  expect_plain_counts(
+    untidy_portal(seed),
+    List.filled_by(12, _ => Setting {
+      font_size: rng.between(1, 16),
+      baseline: rng.below(12),
+      line_height: 12,
+    }),
+  )
+}
+
 fn expect_plain_counts(portal: Portal, others: List<Setting>) {
   catalog = portal.catalog()
   candidates = portal.components.map(part => part.design) + others
@@ -346,6 +361,7 @@ fn expect_plain_counts(portal: Portal, others: List<Setting>) {
         lines: counts.count(count => count > 0),
         glyphs: counts.sum(),
         tall_strings: Set.of(too_tall.map(line => line.key)).size,
+        wide_lines: lines.count(line => portal.is_too_wide(line, candidate.font_size)),
       }
     })
 

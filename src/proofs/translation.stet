@@ -180,6 +180,18 @@ proof fn counts_every_line(member: Translation, end: Int, setting: Setting) {
   }
 }
 
+proof fn sizes_count_as_lines(sizes: [u16], lines: [Line], room: Pixels, size: FontSize) {
+  require sizes.size == lines.size
+  require every i, each in lines { sizes[i] == each.largest_size(room) }
+  claim sizes.count(largest => largest < size)
+    == lines.count(each => not each.fits_across(room, size))
+
+  if lines.last() is some(last) {
+    sizes_count_as_lines(sizes[..sizes.size - 1], lines[..lines.size - 1], room, size)
+    line.reach_is_exact(last, room, size)
+  }
+}
+
 // The counts leave out no way in which text can be cut off.
 pub proof fn clean_means_shown(
   member: Translation,
@@ -198,7 +210,10 @@ pub proof fn clean_means_shown(
         and each.fits_below(candidate.line_height - candidate.baseline, candidate.font_size))
   }
 
-  prove (found[index].tall_strings == 0) == if member.component.max_height is some(room) {
-    every key in member.strings.keys { member.strings.lines_of(key) * candidate.line_height <= room }
-  }
+  prove (found[index].tall_strings == 0)
+    == if member.component.max_height is some(room) {
+      every key in member.strings.keys {
+        member.strings.lines_of(key) * candidate.line_height <= room
+      }
+    }
 }
