@@ -86,7 +86,7 @@ A *slot* is one language in one component.
 |-|-|
 | `ink_bounds(glyphs)` | Returns the box around one line's ink, or none if it has no ink. |
 | `Catalog(languages, components)` | Makes a slot for every pair. Fails with `DuplicateSlot` if a repeated name would make a slot twice. |
-| `add_line(slot, key, units_per_em, glyphs)` | Measures a line. Add each line of a wrapped string under the same key. |
+| `add_line(slot, key, units_per_em, glyphs)` | Measures a line. Add each line of a wrapped string under the same key. See [Supplying lines](#supplying-lines). |
 | `share_row(slots)` | Gives any set of slots one baseline. Their line boxes start at the same top edge. Rows with a slot in common become one. |
 | `ink_bounds(slot)` | Returns the box around all the slot's ink, for each `units_per_em` in use. |
 | `count_overflows(slot, candidates)` | Counts the lines and glyphs that each `Setting` would clip at the top or bottom. Its `tall_strings` counts the strings that would pass `max_height`, and its `wide_lines` the lines that would pass `max_width`. Each is 0 if there's no such limit. |
@@ -96,8 +96,14 @@ A candidate is counted as you give it, even at a font size above the design's or
 
 A call fails with `UnknownSlot`, and changes nothing, if the catalog has no such slot.
 
+## Supplying lines
+The package can't tell these three mistakes from good input, so each can give you a bad answer with no warning.
+- **Convert boxes whose y grows downward,** as it does on a screen or a canvas. Measure y from the baseline, and then negate and swap the two edges: `top` is minus the least y, and `bottom` is minus the greatest. So ink from y = -1000 to 350 has a `top` of 1000 and a `bottom` of -350. If you pass the least and greatest y as they are, the box is accepted, even by `InkBox.from_edges`, and you get a setting for text that's upside down. At 16 pixels and 1,000 units to the em, that ink then gets a baseline of 6 instead of 16, which cuts 10 pixels off its marks.
+- **Add each string to a slot once,** even if it's on several pages. Lines under the same key are always taken as more of that string, so one that's added twice counts as twice as long. With a `max_height`, that can shrink your text or get its row refused. A line can't be removed or replaced, so to correct a string, make a new catalog.
+- **Give a space neither width nor height,** as in `InkBox { left: 750, bottom: 0, right: 750, top: 0 }`, or leave it out of its line's glyphs. If you give it its advance as a width, it's taken for a hairline, which is ink. With a `max_width`, a space at the end of a line can then shrink your text or get its row refused.
+
 ## Units
-- **Glyph boxes** are in whole font units, as 32-bit numbers. The line starts at x = 0, the baseline is y = 0, and **y grows upward**. Use `InkBox.from_edges` on outside data, since it returns none for a box that's inside out. Lines may differ in `units_per_em`, but if one line mixes fonts, scale its boxes to one em and round outward.
+- **Glyph boxes** are in whole font units, as 32-bit numbers. The line starts at x = 0, the baseline is y = 0, and **y grows upward**. Use `InkBox.from_edges` on outside data, since it returns none instead of panicking if `left` is more than `right`, or `bottom` more than `top`. It can't tell which way your y grows. Lines may differ in `units_per_em`, but if one line mixes fonts, scale its boxes to one em and round outward.
 - **Settings and limits** are in whole pixels, up to 65,535. The baseline is measured down from the top of the line box. For more precision, give them all in a smaller unit, such as quarter pixels. Hinting and effects such as shadows aren't allowed for unless your boxes include them.
 - **`max_line_height`** is for one line.
 - **`max_height`** is optional, and is for a whole string. That's all the lines that were added to a slot under one key, in any order and any fonts, blank ones included. Its height is their number times the line height, wherever its ink ends, and may equal the limit. A slot with no strings needs room for one line.

@@ -186,6 +186,9 @@ pub fn Catalog.new(languages: [Str], components: [Component]) -> Catalog fails D
 
 // Adds a line of positioned glyphs, which are measured in a font of `units_per_em`. The key names
 // the string in a list of culprits. If a string wraps, add each of its lines under the same key.
+//
+// The boxes' y has to grow upward, a space has to have neither width nor height, and a string has
+// to be added to a slot just once. A mistake in these isn't caught, and can give bad advice.
 pub simd fn Catalog.add_line(
   edit self,
   slot: Slot,

@@ -4,7 +4,8 @@
 pub data InkBox { left: i32, bottom: i32, right: i32, top: i32 }
   where left <= right and bottom <= top
 
-// Makes a box from outside data. Returns none if it's inside out, as when y grows downward.
+// Makes a box from outside data. Returns none if its edges are out of order, but can't tell which
+// way y grows. If yours grows downward, top is minus the least y, and bottom is minus the greatest.
 pub fn InkBox.from_edges(left: i32, bottom: i32, right: i32, top: i32) -> InkBox? {
   claim (result is none) == (right < left or top < bottom)
   claim if result is some(box) {
@@ -14,7 +15,7 @@ pub fn InkBox.from_edges(left: i32, bottom: i32, right: i32, top: i32) -> InkBox
   if left <= right and bottom <= top { InkBox { left, bottom, right, top } } else { none }
 }
 
-// A shaper reports a space as a box with neither width nor height.
+// Only a box with neither width nor height is a space. One that has either is ink.
 pub inline fn InkBox.is_blank(self) -> Bool { (@left == @right) & (@bottom == @top) }
 
 pub spec fn InkBox.has_ink(self) -> Bool { @left < @right or @bottom < @top }

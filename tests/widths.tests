@@ -88,3 +88,34 @@ test "the count is exact at the largest width, font size and coordinates" {
   catalog.add_line(greek, "huge", 1, [InkBox { left: low, bottom: 0, right: high, top: 1 }])
   expect counts_of(catalog, largest) == (0, 0, 0, 1)
 }
+
+// The package can't tell these three mistakes from good input, so README.md warns of them.
+
+test "a space that's given its advance as a width is taken for ink" {
+  (space, counts, verdict) = each(
+    (flat(750, 750), (0, 0, 0, 0), Verdict.fits(design)),
+    (flat(500, 750), (0, 0, 0, 1), Verdict.needs(Limits { line_height: 14, width: 11 })),
+  )
+
+  var catalog = catalog_of(card, [])
+  catalog.add_line(greek, "label", 1000, [across(0, 500), space])
+  expect counts_of(catalog) == counts
+  expect verdict_of(catalog) == verdict
+}
+
+test "a string that's added twice counts as twice as long" {
+  var catalog = catalog_of(Component { ..card, max_height: 60 }, [])
+  for _ in 0..2 { catalog.add_line(greek, "note", 1000, [across(0, 500)]) }
+  expect verdict_of(catalog) == Verdict.fits(design)
+
+  for _ in 0..2 { catalog.add_line(greek, "note", 1000, [across(0, 500)]) }
+  expect counts_of(catalog) == (0, 0, 1, 0)
+  expect verdict_of(catalog) == Verdict.needs(Limits { line_height: 14, width: 7, height: 80 })
+}
+
+test "a box that's upside down is accepted, and gets a baseline that clips the real marks" {
+  (bottom, top, baseline) = each((-350, 1000, 16), (-1000, 350, 6))
+  glyph = InkBox.from_edges(0, i32(bottom), 500, i32(top)) else panic("the edges are in order")
+  expect verdict_of(catalog_of(card, [glyph]))
+    == Verdict.fits(Setting { font_size: 16, baseline, line_height: 22 })
+}
