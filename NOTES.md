@@ -1,7 +1,7 @@
 # Notes
 
 ## Open questions about the spec
-What should a grown line get when the next multiple of its step would pass its greatest line height, or make a string pass its greatest height? Rounding it would break rule 3 or 9, refusing the row would break rule 5, and shrinking its text would break rule 10. So it keeps the height that it would have with no step. A line of 22 with a step of 4 and a greatest line height of 23 stays 22, which is off the spacing scale, and the advice doesn't point that out. Is that acceptable?
+None.
 
 ## Rules that must always hold
 1. Ink bounds, in whole font units, are exactly those of a plain scan, and so are the counts of clipped lines and glyphs, tall strings and wide lines.
@@ -19,7 +19,7 @@ What should a grown line get when the next multiple of its step would pass its g
 13. All the counts of a recommended setting are zero.
 
 ## Other rules
-- A box with neither width nor height is a space, and has no ink. A box that lacks only one of them is ink.
+- A box that has height but no width is ink.
 - Ink that just touches the edge of its line box isn't clipped.
 - The baseline is always inside the line box, even if all the ink is on one side of it.
 - A slot with no ink keeps its design, unless its row moves its baseline or its blank lines are too tall.

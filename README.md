@@ -122,6 +122,7 @@ If there are none, every slot of that row gets `:needs`, with the least `max_lin
 Once a row's settings are chosen, each line that's taller than its design's is rounded up to a multiple of its own component's `step`, if that has one. A height that's already a multiple stays, and the added pixels go below the baseline.
 - A line that keeps its design's height is left alone, even if that isn't a multiple, and even if its baseline moves.
 - **Your limits come first.** If the next multiple would pass `max_line_height`, or make a string pass `max_height`, the line isn't rounded at all. So with a step of 4 and a `max_line_height` of 23, a line of 22 stays 22. The advice doesn't point that out, so if it matters, test whether a grown line's height is a multiple.
+- On a shared row only the first lines share a baseline, and a step may push the later ones further apart.
 - A step changes nothing else: no font size or baseline, no other component's advice, and no culprits, `longest`, figures in `:needs` or ink bounds. `count_overflows` takes its candidates just as you give them.
 
 ## Which strings are named
