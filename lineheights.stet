@@ -157,6 +157,7 @@ pub fn Catalog.new(languages: [Str], components: [Component]) -> Catalog fails D
     invariant languages.is_empty()
       or catalog.components.all == components[..done].map(part => part.name)
 
+    // The languages are distinct, so each gets the same number for every component.
     proof names.are_distinct(catalog.languages)
     first = catalog.components.add(component.name) * languages.size
     for at, language in languages {

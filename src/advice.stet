@@ -122,6 +122,8 @@ pub fn for_row(members: [read Translation], keys: Names) -> List<Advice> {
       and member.allows(baseline + 1) == (baseline < cells[i].allowed_baseline())
   } by {
     translation.allowance_is_exact(member, cells[i], baseline)
+
+    // The next baseline down shows that this is the last one that the row allows.
     translation.allowance_is_exact(member, cells[i], baseline + 1)
   }
 

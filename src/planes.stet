@@ -524,10 +524,6 @@ inline fn compare(planes: [Plane], quartets: [Quartet], edit results: [Plane; ma
     }
 
     for n in 0..4 {
-      invariant every at in 0..4 * index + n {
-        is_compared(results[at], planes, quartets[at / 4], at % 4)
-      }
-
       results[4 * index + n] = masked(greater[n], quartet.ends[planes.size][n])
     }
   }

@@ -222,7 +222,6 @@ proof fn transposes_bytes(before: [Plane; 4], once: [Plane; 4], after: [Plane; 4
     }
   } by {
     first = source(row, bit, 2, 16)
-    prove source(first.0, first.1, 1, 8) == (bit / 8, 8 * row + bit % 8)
 
     // The bit is followed back through both rounds.
     moves_bit(once, after, 2, 16, 0x0000_ffff, row, k, bit)
