@@ -1,3 +1,5 @@
+import ./tests/helpers { culprits_of, fits, needs, verdict_of }
+
 const design = Setting { font_size: 16, baseline: 14, line_height: 20 }
 
 const button = Component {
@@ -74,14 +76,6 @@ test "languages can come from a list that's made at run time" {
   expect Catalog(languages, [button]).ink_bounds(hindi).is_empty()
 }
 
-fn verdict_of(catalog: Catalog, slot: Slot) -> Verdict {
-  catalog.recommend().get(slot)?.verdict else panic("every slot has a verdict")
-}
-
-fn fits(font_size: FontSize, baseline: Pixels, line_height: Pixels) -> Verdict {
-  :fits(Setting { font_size, baseline, line_height })
-}
-
 test "every slot gets a setting, and one with no ink keeps its design" {
   verdicts = portal().recommend().map((_, answer) => answer.verdict)
   expect verdicts == List.filled(6, Verdict.fits(design))
@@ -125,19 +119,9 @@ test "a row that can't fit says what it needs, and leaves other rows alone" {
   catalog.add_line(hindi, "save", 1000, [glyph(0, 1200)])
   catalog.add_line(telugu, "save", 1000, [glyph(-900, 700)])
   catalog.share_row([hindi, telugu])
-  expect verdict_of(catalog, hindi) == :needs(Limits { line_height: 15, width: 6 })
-  expect verdict_of(catalog, telugu) == :needs(Limits { line_height: 26, width: 6 })
+  expect verdict_of(catalog, hindi) == needs(15, 6)
+  expect verdict_of(catalog, telugu) == needs(26, 6)
   expect verdict_of(catalog, english) == fits(16, 14, 20)
-}
-
-// Returns each culprit's name, and its excess above, below and across.
-fn culprits_of(catalog: Catalog, slot: Slot) -> List<Text> {
-  plan = catalog.recommend()
-  answer = plan.get(slot) else panic("every slot has advice")
-  answer.culprits.map(culprit => {
-    excess = culprit.excess
-    "{culprit.slot.language} {culprit.key} {excess.above} {excess.below} {excess.width}"
-  })
 }
 
 test "the strings that the design clips are named, worst first" {
@@ -148,7 +132,7 @@ test "the strings that the design clips are named, worst first" {
   catalog.add_line(hindi, "wide", 1000, [InkBox { left: -100, bottom: 0, right: 10_000, top: 9 }])
   catalog.add_line(hindi, "tied", 1000, [glyph(0, 876)])
   expect culprits_of(catalog, hindi)
-    == ["hi deep 0 3 0", "hi wide 0 0 2", "hi tall 1 0 0", "hi tied 1 0 0"]
+    == ["hi deep 0 3 0 0", "hi wide 0 0 2 0", "hi tall 1 0 0 0", "hi tied 1 0 0 0"]
   expect culprits_of(catalog, english).is_empty()
 }
 
@@ -156,7 +140,7 @@ test "a slot is told which of its neighbors' strings moved it" {
   var catalog = portal()
   catalog.add_line(hindi, "tall", 1000, [glyph(0, 1100)])
   catalog.share_row([english, hindi])
-  expect culprits_of(catalog, english) == ["hi tall 4 0 0"]
+  expect culprits_of(catalog, english) == ["hi tall 4 0 0 0"]
 }
 
 test "a string that its own design clips is still named beside a smaller component" {
@@ -170,19 +154,19 @@ test "a string that its own design clips is still named beside a smaller compone
   var catalog = Catalog(["te"], [heading, button])
   catalog.add_line(title, "plain", 1000, [glyph(0, 875)])
   catalog.add_line(title, "stacked", 1000, [glyph(-600, 550)])
-  expect culprits_of(catalog, title) == ["te stacked 0 6 0"]
+  expect culprits_of(catalog, title) == ["te stacked 0 6 0 0"]
 
   // The plain string is named now too, since it's taller than the button's whole line.
   catalog.share_row([title, telugu])
   expect verdict_of(catalog, title) == fits(24, 21, 36)
-  expect culprits_of(catalog, title) == ["te stacked 0 6 0", "te plain 1 0 0"]
+  expect culprits_of(catalog, title) == ["te stacked 0 6 0 0", "te plain 1 0 0 0"]
 }
 
 test "a string that wraps is named once" {
   var catalog = portal()
   catalog.add_line(telugu, "terms", 1000, [glyph(0, 1000)])
   catalog.add_line(telugu, "terms", 1000, [glyph(-560, 0)])
-  expect culprits_of(catalog, telugu) == ["te terms 2 3 0"]
+  expect culprits_of(catalog, telugu) == ["te terms 2 3 0 0"]
 }
 
 test "a glyph as large as the coordinates allow is named, and gets no setting" {
@@ -190,8 +174,8 @@ test "a glyph as large as the coordinates allow is named, and gets no setting" {
   var catalog = portal()
   catalog.add_line(hindi, "huge", 1, [InkBox { left: low, bottom: low, right: high, top: high }])
   pixels = 12 * ((1 << 32) - 1)
-  expect verdict_of(catalog, hindi) == :needs(Limits { line_height: pixels, width: pixels })
-  expect culprits_of(catalog, hindi) == ["hi huge 34359738338 34359738362 68719476560"]
+  expect verdict_of(catalog, hindi) == needs(pixels, pixels)
+  expect culprits_of(catalog, hindi) == ["hi huge 34359738338 34359738362 68719476560 0"]
 }
 
 test "a mark counts wherever it is in a line, however long" {
@@ -202,7 +186,7 @@ test "a mark counts wherever it is in a line, however long" {
   expect catalog.ink_bounds(hindi).values() == [glyph(-300, 1100)]
   expect catalog.count_overflows(hindi, [design]) == [Overflows { lines: 1, glyphs: 1 }]
   expect verdict_of(catalog, hindi) == fits(16, 18, 23)
-  expect culprits_of(catalog, hindi) == ["hi terms 4 0 0"]
+  expect culprits_of(catalog, hindi) == ["hi terms 4 0 0 0"]
 }
 
 const hindi_heading = Slot("hi", "heading")
@@ -248,7 +232,7 @@ test "only the string that makes a badge grow is named, by as much as it grows" 
   catalog.add_line(hindi_heading, "tall", 1000, [glyph(-200, 850)])
   expect verdict_of(catalog, hindi_heading) == fits(24, 21, 30)
   expect verdict_of(catalog, hindi_badge) == fits(12, 21, 24)
-  expect culprits_of(catalog, each(hindi_heading, hindi_badge)) == ["hi tall 2 0 0"]
+  expect culprits_of(catalog, each(hindi_heading, hindi_badge)) == ["hi tall 2 0 0 0"]
 }
 
 test "a string may use all that its row allows" {
@@ -264,15 +248,15 @@ test "a string that passes what its row allows by one font unit is named" {
   catalog.add_line(hindi_heading, "edge", 1000, [glyph(-200, 792)])
   expect verdict_of(catalog, hindi_heading) == fits(24, 20, 30)
   expect verdict_of(catalog, hindi_badge) == fits(12, 20, 23)
-  expect culprits_of(catalog, hindi_heading) == ["hi edge 1 0 0"]
+  expect culprits_of(catalog, hindi_heading) == ["hi edge 1 0 0 0"]
 }
 
 test "a row that can't fit names only the string that takes the room" {
   var catalog = heading_beside_badge(badge_limit: 23)
   catalog.add_line(hindi_heading, "tall", 1000, [glyph(-200, 850)])
-  expect verdict_of(catalog, hindi_heading) == :needs(Limits { line_height: 26, width: 12 })
-  expect verdict_of(catalog, hindi_badge) == :needs(Limits { line_height: 24, width: 6 })
-  expect culprits_of(catalog, hindi_heading) == ["hi tall 2 0 0"]
+  expect verdict_of(catalog, hindi_heading) == needs(26, 12)
+  expect verdict_of(catalog, hindi_badge) == needs(24, 6)
+  expect culprits_of(catalog, hindi_heading) == ["hi tall 2 0 0 0"]
 }
 
 test "an ordinary string is named beside a badge with no room to spare" {
@@ -280,7 +264,7 @@ test "an ordinary string is named beside a badge with no room to spare" {
   catalog.add_line(hindi_badge, "deep", 1000, [glyph(-800, 750)])
   expect verdict_of(catalog, hindi_heading) == fits(24, 18, 30)
   expect verdict_of(catalog, hindi_badge) == fits(12, 18, 28)
-  expect culprits_of(catalog, hindi_heading) == ["hi plain 4 0 0", "hi deep 0 2 0"]
+  expect culprits_of(catalog, hindi_heading) == ["hi plain 4 0 0 0", "hi deep 0 2 0 0"]
 }
 
 test "a badge with no strings doesn't take a heading's room" {
@@ -291,7 +275,7 @@ test "a badge with no strings doesn't take a heading's room" {
   catalog.add_line(hindi_heading, "stack", 1000, [glyph(-450, 950)])
   expect verdict_of(catalog, hindi_heading) == fits(24, 23, 34)
   expect verdict_of(catalog, hindi_badge) == fits(12, 23, 23)
-  expect culprits_of(catalog, hindi_heading) == ["hi stack 2 2 0"]
+  expect culprits_of(catalog, hindi_heading) == ["hi stack 2 2 0 0"]
 }
 
 test "a string that its own design clips is named even if its row has room for it" {
@@ -299,7 +283,7 @@ test "a string that its own design clips is named even if its row has room for i
   catalog.add_line(hindi_badge, "high", 1000, [glyph(-200, 1300)])
   expect verdict_of(catalog, hindi_heading) == fits(24, 18, 30)
   expect verdict_of(catalog, hindi_badge) == fits(12, 18, 22)
-  expect culprits_of(catalog, hindi_heading) == ["hi high 2 0 0"]
+  expect culprits_of(catalog, hindi_heading) == ["hi high 2 0 0 0"]
 }
 
 test "a descender isn't named when a taller script lowers the baseline" {
@@ -310,5 +294,5 @@ test "a descender isn't named when a taller script lowers the baseline" {
   catalog.add_line(telugu_heading, "low", 1000, [glyph(-375, 750)])
   expect verdict_of(catalog, hindi_heading) == fits(24, 24, 30)
   expect verdict_of(catalog, telugu_heading) == fits(24, 24, 33)
-  expect culprits_of(catalog, telugu_heading) == ["hi mark 3 0 0"]
+  expect culprits_of(catalog, telugu_heading) == ["hi mark 3 0 0 0"]
 }

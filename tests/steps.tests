@@ -1,50 +1,29 @@
 // Rounds a card's grown lines up to a spacing scale of 4 pixels.
 
-import lineheights {
-  Advice, Catalog, Component, Excess, InkBox, Limits, Overflows, Setting, Slot, Verdict,
-}
+import lineheights { Catalog, Component, InkBox, Overflows, Setting, Slot, Verdict }
 import sim
 import tasks
+import ./helpers {
+  add_lines, card, culprits_of, design, fits, hindi, marked, needs, plain, tall, tamil, verdict_of,
+}
 
-const design = Setting { font_size: 16, baseline: 15, line_height: 20 }
-const card = Component { name: "card", design, min_font_size: 14, max_line_height: 40, step: 4 }
+const stepped_card = Component { ..card, step: 4 }
 const english = Slot("en", "card")
-const hindi = Slot("hi", "card")
-const tamil = Slot("ta", "card")
 
-const plain = InkBox { left: 0, bottom: -200, right: 500, top: 750 }
-const marked = InkBox { left: 0, bottom: -350, right: 500, top: 1000 }
 const deep = InkBox { left: 0, bottom: -350, right: 500, top: 750 }
-const tall = InkBox { left: 0, bottom: -200, right: 500, top: 1100 }
 
 fn card_with_step(step: Int) -> Component { Component { ..card, step } }
 
 // English has a plain line, Hindi has one string with a line for each glyph, and Tamil has nothing.
-fn catalog_of(component: Component, glyphs: [InkBox]) -> Catalog {
+fn with_wrapped_note(component: Component, glyphs: [InkBox]) -> Catalog {
   var catalog = Catalog(["en", "hi", "ta"], [component])
   catalog.add_line(english, "note", 1000, [plain])
-  for glyph in glyphs { catalog.add_line(hindi, "note", 1000, [glyph]) }
+  add_lines(edit catalog, hindi, "note", glyphs)
   catalog
 }
 
-fn advice_for(catalog: Catalog, slot: Slot) -> Advice {
-  catalog.recommend().get(slot) else panic("every slot has advice")
-}
-
 fn hindi_verdict(component: Component, glyphs: [InkBox]) -> Verdict {
-  advice_for(catalog_of(component, glyphs), hindi).verdict
-}
-
-fn fits(font_size: Int, baseline: Int, line_height: Int) -> Verdict {
-  :fits(Setting { font_size, baseline, line_height })
-}
-
-// Returns each culprit's key, and its excess above, below, across and in height.
-fn culprits_of(catalog: Catalog, slot: Slot) -> List<Text> {
-  advice_for(catalog, slot).culprits.map(culprit => {
-    Excess { above, below, width, height } = culprit.excess
-    "{culprit.key} {above} {below} {width} {height}"
-  })
+  verdict_of(with_wrapped_note(component, glyphs), hindi)
 }
 
 test "a step is from 1 to 65,535 pixels" {
@@ -55,11 +34,11 @@ test "a step is from 1 to 65,535 pixels" {
 }
 
 test "a grown line is rounded up, and the same string is named" {
-  (component, line_height) = each((card, 24), (Component { ..card, step: none }, 22))
-  catalog = catalog_of(component, [marked])
-  expect advice_for(catalog, english).verdict == fits(16, 15, 20)
-  expect advice_for(catalog, hindi).verdict == fits(16, 16, line_height)
-  expect culprits_of(catalog, hindi) == ["note 1 1 0 0"]
+  (component, line_height) = each((stepped_card, 24), (card, 22))
+  catalog = with_wrapped_note(component, [marked])
+  expect verdict_of(catalog, english) == fits(16, 15, 20)
+  expect verdict_of(catalog, hindi) == fits(16, 16, line_height)
+  expect culprits_of(catalog, hindi) == ["hi note 1 1 0 0"]
 }
 
 test "multiples are counted from zero, and a height that's already one stays" {
@@ -68,10 +47,13 @@ test "multiples are counted from zero, and a height that's already one stays" {
 }
 
 test "a line that keeps its design's height is left alone, even if its baseline moves" {
-  catalog = catalog_of(Component { ..card, design: Setting { ..design, line_height: 19 } }, [deep])
-  expect advice_for(catalog, each(english, tamil)).verdict == fits(16, 15, 19)
-  expect advice_for(catalog, hindi).verdict == fits(16, 13, 19)
-  expect culprits_of(catalog, hindi) == ["note 0 2 0 0"]
+  catalog = with_wrapped_note(
+    Component { ..stepped_card, design: Setting { ..design, line_height: 19 } },
+    [deep],
+  )
+  expect verdict_of(catalog, each(english, tamil)) == fits(16, 15, 19)
+  expect verdict_of(catalog, hindi) == fits(16, 13, 19)
+  expect culprits_of(catalog, hindi) == ["hi note 0 2 0 0"]
 }
 
 test "each slot of a row goes by its own step" {
@@ -85,48 +67,49 @@ test "each slot of a row goes by its own step" {
   }
 
   hindi_badge = Slot("hi", "badge")
-  var catalog = Catalog(["hi"], [card, badge])
+  var catalog = Catalog(["hi"], [stepped_card, badge])
   catalog.share_row([hindi, hindi_badge])
   catalog.add_line(hindi, "title", 1000, [tall])
   catalog.add_line(hindi_badge, "new", 1000, [plain])
-  expect advice_for(catalog, hindi).verdict == fits(16, 18, 24)
-  expect advice_for(catalog, hindi_badge).verdict == fits(12, 18, line_height)
+  expect verdict_of(catalog, hindi) == fits(16, 18, 24)
+  expect verdict_of(catalog, hindi_badge) == fits(12, 18, line_height)
 }
 
 test "a grown line is rounded even if its text has shrunk" {
-  catalog = catalog_of(Component { ..card, max_width: 7 }, [marked, tall])
-  expect advice_for(catalog, hindi).verdict == fits(14, 16, 24)
-  expect culprits_of(catalog, hindi) == ["note 3 1 1 0"]
+  catalog = with_wrapped_note(Component { ..stepped_card, max_width: 7 }, [marked, tall])
+  expect verdict_of(catalog, hindi) == fits(14, 16, 24)
+  expect culprits_of(catalog, hindi) == ["hi note 3 1 1 0"]
 }
 
 test "candidates aren't rounded" {
   candidates = [21, 22].map(line_height => Setting { font_size: 16, baseline: 16, line_height })
-  expect catalog_of(card, [marked]).count_overflows(hindi, candidates)
+  expect with_wrapped_note(stepped_card, [marked]).count_overflows(hindi, candidates)
     == [Overflows { lines: 1, glyphs: 1 }, Overflows { lines: 0, glyphs: 0 }]
 }
 
 test "a line isn't rounded past the greatest line height" {
   (max_line_height, line_height) = each((22, 22), (23, 22), (24, 24))
-  expect hindi_verdict(Component { ..card, max_line_height }, [marked]) == fits(16, 16, line_height)
+  expect hindi_verdict(Component { ..stepped_card, max_line_height }, [marked])
+    == fits(16, 16, line_height)
 }
 
 test "a string's lines aren't rounded past the greatest height" {
   (max_height, line_height) = each((66, 22), (71, 22), (72, 24))
-  expect hindi_verdict(Component { ..card, max_height }, [marked; 3]) == fits(16, 16, line_height)
+  expect hindi_verdict(Component { ..stepped_card, max_height }, [marked; 3])
+    == fits(16, 16, line_height)
 }
 
 test "a line is rounded as far as 65,535 pixels, and no further" {
   (step, line_height) = each((65_535, 65_535), (32_768, 40_012))
-  banner = Component { ..card, max_line_height: 65_535, step }
+  banner = Component { ..stepped_card, max_line_height: 65_535, step }
   glyph = InkBox { ..plain, bottom: -2_500_000 }
   expect hindi_verdict(banner, [glyph]) == fits(16, 12, line_height)
 }
 
 test "a row that can't fit is told figures that aren't rounded, and they're enough" {
-  tight = Component { ..card, max_line_height: 20, max_height: 40 }
-  expect hindi_verdict(tight, [marked, tall])
-    == :needs(Limits { line_height: 21, width: 7, height: 42 })
+  tight = Component { ..stepped_card, max_line_height: 20, max_height: 40 }
+  expect hindi_verdict(tight, [marked, tall]) == needs(21, 7, 42)
 
-  raised = Component { ..card, max_line_height: 21, max_height: 42 }
+  raised = Component { ..stepped_card, max_line_height: 21, max_height: 42 }
   expect hindi_verdict(raised, [marked, tall]) == fits(14, 16, 21)
 }
