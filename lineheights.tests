@@ -1,4 +1,4 @@
-import ./tests/helpers { culprits_of, fits, needs, verdict_of }
+import ./tests/helpers { advice_for, card, culprits_of, fits, marked, needs, plain, verdict_of }
 
 const design = Setting { font_size: 16, baseline: 14, line_height: 20 }
 
@@ -60,6 +60,12 @@ test "a name that's listed twice is refused" {
   expect Catalog(["hi"], [button, label, button]) fails DuplicateSlot {
     slot: Slot { language: "hi", component: "button" },
   }
+}
+
+test "a name that's listed twice is accepted if it makes no slot" {
+  var catalog = each(Catalog(["hi", "hi"], []), Catalog([], [card, card]))
+  expect catalog.recommend().is_empty()
+  expect catalog.add_line(Slot("hi", "card"), "note", 1000, [plain]) fails UnknownSlot { .. }
 }
 
 test "a refusal names the slot" {
@@ -134,6 +140,20 @@ test "the strings that the design clips are named, worst first" {
   expect culprits_of(catalog, hindi)
     == ["hi deep 0 3 0 0", "hi wide 0 0 2 0", "hi tall 1 0 0 0", "hi tied 1 0 0 0"]
   expect culprits_of(catalog, english).is_empty()
+}
+
+test "culprits that tie go by the catalog's order, and not the order of the calls" {
+  slots = [Slot("hi", "badge"), Slot("ta", "badge"), Slot("hi", "card"), Slot("ta", "card")]
+  var catalog = Catalog(["ta", "hi"], [card, Component { ..card, name: "badge" }])
+  for slot in slots { catalog.add_line(slot, "note", 1000, [marked]) }
+  catalog.share_row(slots + [slots[0]])
+
+  excess = Excess { above: 1, below: 1, width: 0, height: 0 }
+  expected = slots.reversed().map(slot => Culprit { slot, key: "note", excess })
+  for slot in slots {
+    expect verdict_of(catalog, slot) == fits(16, 16, 22)
+    expect advice_for(catalog, slot).culprits.value == expected
+  }
 }
 
 test "a slot is told which of its neighbors' strings moved it" {

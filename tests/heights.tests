@@ -60,6 +60,20 @@ test "each language's lines get as much room as its longest string leaves" {
   expect culprits_of(catalog, tamil) == ["ta note 1 1 0 0"]
 }
 
+test "a string can be given more lines after advice" {
+  var catalog = Catalog(["hi"], [Component { ..card, max_height: 60 }])
+  add_lines(edit catalog, hindi, "note", [plain])
+  expect verdict_of(catalog, hindi) == fits(16, 15, 20)
+
+  add_lines(edit catalog, hindi, "note", [marked])
+  expect verdict_of(catalog, hindi) == fits(16, 16, 22)
+
+  add_lines(edit catalog, hindi, "note", [plain])
+  expect verdict_of(catalog, hindi) == fits(14, 15, 20)
+  expect advice_for(catalog, hindi).longest == longest("note", 3)
+  expect culprits_of(catalog, hindi) == ["hi note 1 1 0 0"]
+}
+
 fn with_terms(max_height: Pixels?) -> Catalog {
   var catalog = cards(max_height)
   add_lines(edit catalog, tamil, "ok", [plain])

@@ -4,7 +4,8 @@ import lineheights { Catalog, Component, InkBox, Overflows, Setting, Slot, Verdi
 import sim
 import tasks
 import ./helpers {
-  add_lines, card, culprits_of, design, fits, hindi, marked, needs, plain, tall, tamil, verdict_of,
+  add_lines, card, counts_of, culprits_of, design, fits, hindi, marked, needs, plain, tall, tamil,
+  verdict_of,
 }
 
 const stepped_card = Component { ..card, step: 4 }
@@ -112,4 +113,22 @@ test "a row that can't fit is told figures that aren't rounded, and they're enou
 
   raised = Component { ..stepped_card, max_line_height: 21, max_height: 42 }
   expect hindi_verdict(raised, [marked, tall]) == fits(14, 16, 21)
+}
+
+test "a width, a height and a step all apply on one row" {
+  var catalog = Catalog(["hi", "ta"], [Component { ..stepped_card, max_width: 8, max_height: 66 }])
+  catalog.share_row([hindi, tamil])
+  add_lines(edit catalog, hindi, "note", [marked, InkBox { ..marked, right: 520 }])
+  add_lines(edit catalog, tamil, "note", [marked; 3])
+
+  for_hindi = Setting { font_size: 15, baseline: 16, line_height: 24 }
+  expect verdict_of(catalog, hindi) == :fits(for_hindi)
+  expect counts_of(catalog, hindi, for_hindi) == (0, 0, 0, 0)
+
+  for_tamil = Setting { font_size: 16, baseline: 16, line_height: 22 }
+  expect verdict_of(catalog, tamil) == :fits(for_tamil)
+  expect counts_of(catalog, tamil, for_tamil) == (0, 0, 0, 0)
+  expect counts_of(catalog, tamil, Setting { ..for_tamil, line_height: 24 }) == (0, 0, 1, 0)
+
+  expect culprits_of(catalog, each(hindi, tamil)) == ["hi note 1 1 1 0", "ta note 1 1 0 0"]
 }

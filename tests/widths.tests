@@ -1,7 +1,9 @@
 // Counts the lines that are too wide for a card of 8 pixels.
 
 import lineheights { Catalog, Component, InkBox, Overflows, Setting, Slot }
-import ./helpers { add_lines, card, counts_of, design, marked, needs, plain, verdict_of }
+import ./helpers {
+  add_lines, card, counts_of, culprits_of, design, marked, needs, plain, verdict_of,
+}
 
 const largest = Setting { font_size: 65_535, baseline: 65_535, line_height: 65_535 }
 const greek = Slot("el", "card")
@@ -73,4 +75,13 @@ test "the count is exact at the largest width, font size and coordinates" {
   catalog.add_line(greek, "exact", 1, [InkBox { left: 0, bottom: 0, right: 1, top: 1 }])
   catalog.add_line(greek, "huge", 1, [InkBox { left: low, bottom: 0, right: high, top: 1 }])
   expect counts_of(catalog, greek, largest) == (0, 0, 0, 1)
+}
+
+test "a line's excess width is exact on both sides of what a packed record holds" {
+  var catalog = with_labels(narrow_card, [])
+  add_lines(edit catalog, greek, "a", [across(0, 128_437)])
+  add_lines(edit catalog, greek, "b", [across(0, 128_438)])
+  expect counts_of(catalog, greek) == (0, 0, 0, 2)
+  expect verdict_of(catalog, greek) == needs(14, 1799)
+  expect culprits_of(catalog, greek) == ["el b 0 0 2048 0", "el a 0 0 2047 0"]
 }
