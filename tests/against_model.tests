@@ -6,7 +6,7 @@ import /bench/portal as benchmark
 import ./helpers { advice_in }
 import ./model { Line, Portal, languages }
 import ./portals {
-  between, mixed_row, simple_portal, stepped_portal, untidy_portal, wrapped_portal,
+  each_portal, mixed_row, simple_portal, stepped_portal, untidy_portal, wrapped_portal,
 }
 
 const all_zero = Overflows { lines: 0, glyphs: 0 }
@@ -57,12 +57,11 @@ fn expect_plain_culprits(portal: Portal) {
   }
 }
 
-test "every answer matches the model, however the lines arrive" (seed: u32, extreme: Setting) {
-  portal = each(untidy_portal(seed), wrapped_portal(seed), stepped_portal(seed))
+test "bounds, counts and culprits match the model in any portal" (seed: u32, extreme: Setting) {
+  portal = each_portal(seed)
   expect_plain_bounds(portal)
   expect_plain_counts(portal, [extreme])
   expect_plain_culprits(portal)
-  expect_best_settings(portal)
 }
 
 test "the benchmark's text matches the model, with thousands of glyphs in a slot" {
@@ -113,7 +112,7 @@ test "counts match a plain scan at font sizes that repeat, in any order" (seed: 
 }
 
 test "a candidate's counts are all zero just when it cuts nothing off" (seed: u32) {
-  portal = each(simple_portal(seed), wrapped_portal(seed))
+  portal = each_portal(seed)
   catalog = portal.catalog()
 
   // These have room for nearly any glyph's top and bottom, so that the other limits decide.
@@ -138,7 +137,7 @@ test "a candidate's counts are all zero just when it cuts nothing off" (seed: u3
 }
 
 test "all the counts of a recommended setting are zero" (seed: u32) {
-  catalog = each(simple_portal(seed), wrapped_portal(seed), stepped_portal(seed)).catalog()
+  catalog = each_portal(seed).catalog()
   for slot, advice in catalog.recommend() {
     :fits(setting) = advice.verdict else continue
     expect catalog.count_overflows(slot, [setting]) == [all_zero]
@@ -153,7 +152,7 @@ test "each slot's longest string matches the model" (seed: u32) {
 // How a setting is chosen.
 
 test "no glyph is clipped, no text is too small, and no row is ragged" (seed: u32) {
-  portal = each(simple_portal(seed), wrapped_portal(seed), stepped_portal(seed))
+  portal = each_portal(seed)
   plan = portal.catalog().recommend()
   for line in portal.lines {
     setting = setting_for(plan, line.slot) else continue
@@ -168,8 +167,21 @@ test "no glyph is clipped, no text is too small, and no row is ragged" (seed: u3
   }
 }
 
+// The model's search is slow, and a slow test gets fewer seeds, so these four aren't one test.
 test "each slot gets the best setting that there is" (seed: u32) {
-  expect_best_settings(each(simple_portal(seed), wrapped_portal(seed), stepped_portal(seed)))
+  expect_best_settings(simple_portal(seed))
+}
+
+test "each slot gets the best setting, however the lines arrive" (seed: u32) {
+  expect_best_settings(untidy_portal(seed))
+}
+
+test "each slot gets the best setting within its greatest height" (seed: u32) {
+  expect_best_settings(wrapped_portal(seed))
+}
+
+test "each slot gets the best setting, rounded to its step" (seed: u32) {
+  expect_best_settings(stepped_portal(seed))
 }
 
 // In simple_portal, a row of several slots is often refused or has few baselines to choose from.
@@ -178,14 +190,14 @@ test "a row of tall scripts and deep ones gets the best of its many baselines" (
   for edit part in portal.components {
     part.min_font_size = 1
     part.max_line_height += rng.below(20)
-    part.design.line_height = between(edit rng, part.design.line_height, part.max_line_height)
-    part.design.baseline = between(edit rng, part.design.line_height / 2, part.design.line_height)
+    part.design.line_height = rng.between(part.design.line_height, part.max_line_height)
+    part.design.baseline = rng.between(part.design.line_height / 2, part.design.line_height)
   }
 
-  row = rng.sample(portal.slots(), between(edit rng, 2, 6))
+  row = rng.sample(portal.slots(), rng.between(2, 6))
   portal.rows = [row]
   for slot in row {
-    edge = i32(between(edit rng, -16, 8))
+    edge = i32(rng.between(-16, 8))
     glyph = InkBox { left: 0, bottom: min(edge, 0), right: 1, top: max(edge, 0) }
     portal.lines.push(Line { slot, key: "word", units_per_em: 8, glyphs: [glyph] })
   }
@@ -213,15 +225,14 @@ test "a step changes nothing but the height of its own component's grown lines" 
 }
 
 test "a row that can't fit is told the least limits that would do" (seed: u32) {
-  portal =
-    each(simple_portal(seed), untidy_portal(seed), wrapped_portal(seed), stepped_portal(seed))
+  portal = each_portal(seed)
   for slot, advice in portal.catalog().recommend() {
     if advice.verdict is :needs(limits) { expect limits == portal.least_limits(slot) }
   }
 }
 
 test "everything fits once the limits are raised to what's needed" (seed: u32) {
-  var portal = each(simple_portal(seed), wrapped_portal(seed), stepped_portal(seed))
+  var portal = each_portal(seed)
   for slot, advice in portal.catalog().recommend() {
     :needs(limits) = advice.verdict else continue
     for edit part in portal.components {
@@ -274,13 +285,7 @@ test "culprits match the model at any font size" (seed: u32, font_size: FontSize
 }
 
 test "sharing a row never hides a culprit, or makes its excess look smaller" (seed: u32) {
-  portal = each(
-    mixed_row(seed),
-    simple_portal(seed),
-    untidy_portal(seed),
-    wrapped_portal(seed),
-    stepped_portal(seed),
-  )
+  portal = each_portal(seed)
   plan = portal.catalog().recommend()
   for slot, alone in Portal { ..portal, rows: [] }.catalog().recommend() {
     for culprit in alone.culprits {
@@ -297,13 +302,7 @@ test "sharing a row never hides a culprit, or makes its excess look smaller" (se
 }
 
 test "a row that keeps its designs names only the strings that they clip" (seed: u32) {
-  portal = each(
-    mixed_row(seed),
-    simple_portal(seed),
-    untidy_portal(seed),
-    wrapped_portal(seed),
-    stepped_portal(seed),
-  )
+  portal = each_portal(seed)
   plan = portal.catalog().recommend()
   for slot, advice in plan {
     if not keeps_designs(portal, plan, portal.row_of(slot)) { continue }
@@ -315,13 +314,7 @@ test "a row that keeps its designs names only the strings that they clip" (seed:
 }
 
 test "without the named strings, every slot keeps its design" (seed: u32) {
-  var portal = each(
-    mixed_row(seed),
-    simple_portal(seed),
-    untidy_portal(seed),
-    wrapped_portal(seed),
-    stepped_portal(seed),
-  )
+  var portal = each_portal(seed)
   culprits = portal.catalog().recommend().values().flat_map(advice => advice.culprits.value)
   portal.lines.retain(line => not culprits.any(culprit => belongs_to(line, culprit)))
   expect keeps_designs(portal, portal.catalog().recommend(), portal.slots())

@@ -4,6 +4,19 @@ import lineheights { Component, InkBox, Setting, Slot }
 import random { Rng }
 import ./model { Line, Portal, languages }
 
+type Kind = simple | untidy | mixed_row | wrapped | stepped
+
+// Runs the test once for each kind of portal.
+pub fn each_portal(seed: u32) -> Portal {
+  match each(Kind.all) {
+    :simple => simple_portal(seed)
+    :untidy => untidy_portal(seed)
+    :mixed_row => mixed_row(seed)
+    :wrapped => wrapped_portal(seed)
+    :stepped => stepped_portal(seed)
+  }
+}
+
 // Two components, which may have a greatest width, on a few rows. No string wraps, and there are no
 // heights or steps.
 pub fn simple_portal(seed: u32) -> Portal {
@@ -134,21 +147,21 @@ pub fn stepped_portal(seed: u32) -> Portal {
 }
 
 fn any_component(edit rng: Rng, name: Str) -> Component {
-  font_size = between(edit rng, 3, 9)
+  font_size = rng.between(3, 9)
   line_height = font_size + rng.below(4)
   Component {
     name,
-    design: Setting { font_size, baseline: between(edit rng, 0, line_height), line_height },
-    min_font_size: between(edit rng, 1, font_size),
+    design: Setting { font_size, baseline: rng.between(0, line_height), line_height },
+    min_font_size: rng.between(1, font_size),
     max_line_height: line_height + rng.below(7),
-    max_width: if rng.below(3) == 0 { between(edit rng, 8, 30) } else { none },
+    max_width: if rng.below(3) == 0 { rng.between(8, 30) } else { none },
   }
 }
 
 // Some glyphs are spaces, and some lie wholly above or below the baseline.
 fn any_glyph(edit rng: Rng, em: Int) -> InkBox {
-  left = between(edit rng, -em / 2, 2 * em)
-  bottom = between(edit rng, -em * 2 / 3, em / 2)
+  left = rng.between(-em / 2, 2 * em)
+  bottom = rng.between(-em * 2 / 3, em / 2)
   (width, height) = if rng.below(5) == 0 { (0, 0) } else { (rng.below(em), rng.below(em)) }
   InkBox {
     left: i32(left),
@@ -157,5 +170,3 @@ fn any_glyph(edit rng: Rng, em: Int) -> InkBox {
     top: i32(bottom + height),
   }
 }
-
-pub fn between(edit rng: Rng, low: Int, high: Int) -> Int { low + rng.below(high - low + 1) }
