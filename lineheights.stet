@@ -213,7 +213,7 @@ pub simd fn Catalog.add_line(
   }
 
   // The glyphs are seldom in the cache, so they're fetched while the names are looked up.
-  for step in 0..8 { glyphs.prefetch(4 * step) }
+  for cache_line in 0..8 { glyphs.prefetch(cache_line * ink.boxes_per_cache_line) }
 
   guessed = @guess_key(key)
   likely_component = if guessed is some(number) { @recent.component_of_key[number] } else { 0 }

@@ -36,8 +36,8 @@ fn catalog_of(site: Portal) -> Catalog {
 
 // Eight baselines by four depths, from a little tighter than the design to much looser.
 fn candidates_for(design: Setting) -> List<Setting> {
-  List.filled_by(32, step => {
-    (lower, deeper) = (step / 4 - 2, step % 4 - 1)
+  List.filled_by(32, index => {
+    (lower, deeper) = (index / 4 - 2, index % 4 - 1)
     Setting {
       ..design,
       baseline: design.baseline + lower,

@@ -116,19 +116,19 @@ pub fn for_row(members: [read Translation], keys: Names) -> List<Advice> {
   claim suits_row(result, members, keys.all)
 
   cells = members.map(member => member.cell())
-  baseline = row.allowed_baseline(cells)
+  allowed_baseline = row.allowed_baseline(cells)
   prove every i, member in members {
-    member.allows(baseline)
-      and member.allows(baseline + 1) == (baseline < cells[i].allowed_baseline())
+    member.allows(allowed_baseline)
+      and member.allows(allowed_baseline + 1) == (allowed_baseline < cells[i].allowed_baseline())
   } by {
-    translation.allowance_is_exact(member, cells[i], baseline)
+    translation.allowance_is_exact(member, cells[i], allowed_baseline)
 
     // The next baseline down shows that this is the last one that the row allows.
-    translation.allowance_is_exact(member, cells[i], baseline + 1)
+    translation.allowance_is_exact(member, cells[i], allowed_baseline + 1)
   }
 
-  named = Frozen.of(culprits.of_row(members, baseline, keys))
-  proof culprits.take_the_room(named.value, members, baseline, keys.all)
+  named = Frozen.of(culprits.of_row(members, allowed_baseline, keys))
+  proof culprits.take_the_room(named.value, members, allowed_baseline, keys.all)
   judged = verdicts(members, cells)
   List.filled_by(members.size, i => Advice {
     verdict: judged[i],

@@ -27,19 +27,21 @@ pub spec fn is_last_allowed(baseline: Pixels, members: [read Translation]) -> Bo
 pub spec fn are_exact(
   culprits: [Culprit],
   members: [read Translation],
-  baseline: Pixels,
+  allowed_baseline: Pixels,
   keys: [Text],
 ) -> Bool {
   (every culprit in culprits {
     any member in members {
       any number, key in keys {
-        culprit.slot == member.slot and culprit.key == key and member.clips(number, baseline)
+        culprit.slot == member.slot
+          and culprit.key == key
+          and member.is_culprit(number, allowed_baseline)
       }
     }
   })
     and every member in members {
       every number, key in keys {
-        if member.clips(number, baseline) {
+        if member.is_culprit(number, allowed_baseline) {
           any culprit in culprits { culprit.slot == member.slot and culprit.key == key }
         }
       }
@@ -101,29 +103,29 @@ spec fn has_suspect(suspects: [Suspect], member: Int, key: Int) -> Bool {
 
 // Returns the culprits worst first. A string that wraps has several lines with one key. It's named
 // once, with the worst of each side.
-pub fn of_row(members: [read Translation], baseline: Pixels, keys: Names) -> List<Culprit> {
+pub fn of_row(members: [read Translation], allowed_baseline: Pixels, keys: Names) -> List<Culprit> {
   proved require every member in members { member.has_keys_below(keys.all.size) }
-  claim are_exact(result, members, baseline, keys.all)
+  claim are_exact(result, members, allowed_baseline, keys.all)
   claim is_worst_first(result)
 
   var suspects = List<Suspect>()
   for number, member in members {
-    invariant are_suspects(suspects, members[..number], baseline)
+    invariant are_suspects(suspects, members[..number], allowed_baseline)
 
     tall = member.tall_strings()
     if tall.is_empty() {
-      add_suspects(edit suspects, number, member, baseline)
+      add_suspects(edit suspects, number, member, allowed_baseline)
     } else {
-      suspects.append(suspects_with(tall, number, member, baseline))
+      suspects.append(suspects_with(tall, number, member, allowed_baseline))
     }
   }
 
   suspects.sort_by_int(suspect => -suspect.excess.total())
-  prove are_suspects(suspects, members, baseline)
+  prove are_suspects(suspects, members, allowed_baseline)
   prove every suspect in suspects {
     suspect.member < members.size
       and suspect.key < keys.all.size
-      and members[suspect.member].clips(suspect.key, baseline)
+      and members[suspect.member].is_culprit(suspect.key, allowed_baseline)
   }
 
   named = List.filled_by(suspects.size, index => {
@@ -145,30 +147,42 @@ pub fn of_row(members: [read Translation], baseline: Pixels, keys: Names) -> Lis
   named
 }
 
-spec fn are_suspects(suspects: [Suspect], members: [read Translation], baseline: Pixels) -> Bool {
+spec fn are_suspects(
+  suspects: [Suspect],
+  members: [read Translation],
+  allowed_baseline: Pixels,
+) -> Bool {
   (every suspect in suspects {
-    suspect.member < members.size and members[suspect.member].clips(suspect.key, baseline)
+    suspect.member < members.size
+      and members[suspect.member].is_culprit(suspect.key, allowed_baseline)
   })
     and every number, member in members {
       every key: Size {
-        if member.clips(key, baseline) { has_suspect(suspects, number, key) }
+        if member.is_culprit(key, allowed_baseline) { has_suspect(suspects, number, key) }
       }
     }
 }
 
-fn add_suspects(edit suspects: List<Suspect>, number: Size, member: Translation, baseline: Pixels) {
+fn add_suspects(
+  edit suspects: List<Suspect>,
+  number: Size,
+  member: Translation,
+  allowed_baseline: Pixels,
+) {
   claim (old suspects).is_prefix_of(suspects)
   claim every suspect in suspects[old suspects.size..] {
-    suspect.member == number and member.clips_ink(suspect.key, baseline)
+    suspect.member == number and member.clips_ink(suspect.key, allowed_baseline)
   }
 
   claim every key: Size {
-    if member.clips_ink(key, baseline) { has_suspect(suspects[old suspects.size..], number, key) }
+    if member.clips_ink(key, allowed_baseline) {
+      has_suspect(suspects[old suspects.size..], number, key)
+    }
   }
 
   first = suspects.size
   var last_key = -1, is_in_order = true
-  clipped = member.clipped_lines(baseline)
+  clipped = member.clipped_lines(allowed_baseline)
   for done, placed in clipped {
     invariant if done == 0 {
       last_key == -1
@@ -180,7 +194,7 @@ fn add_suspects(edit suspects: List<Suspect>, number: Size, member: Translation,
       any j in first..suspects.size { suspects[j].key == clipped[i].record.key }
     }
 
-    (key, excess) = (placed.record.key, member.excess(placed.record, baseline))
+    (key, excess) = (placed.record.key, member.excess(placed.record, allowed_baseline))
     if key == last_key {
       edit last = suspects[suspects.size - 1]
       last.excess = last.excess.union(excess)
@@ -202,30 +216,30 @@ fn suspects_with(
   tall: [Tally],
   number: Size,
   member: Translation,
-  baseline: Pixels,
+  allowed_baseline: Pixels,
 ) -> List<Suspect> {
   proved require member.has_tall_strings(tall)
   claim every suspect in result {
-    suspect.member == number and member.clips(suspect.key, baseline)
+    suspect.member == number and member.is_culprit(suspect.key, allowed_baseline)
   }
 
   claim every key: Size {
-    if member.clips(key, baseline) { has_suspect(result, number, key) }
+    if member.is_culprit(key, allowed_baseline) { has_suspect(result, number, key) }
   }
 
-  clipped = member.clipped_lines(baseline)
+  clipped = member.clipped_lines(allowed_baseline)
   var all = tall.map(tally => {
     excess = Excess { above: 0, below: 0, width: 0, height: member.excess_height(tally) }
     (tally.place, Suspect { member: number, key: tally.key, excess })
   })
 
   all.append(clipped.map(placed => {
-    excess = member.excess(placed.record, baseline)
+    excess = member.excess(placed.record, allowed_baseline)
     (placed.place, Suspect { member: number, key: placed.record.key, excess })
   }))
 
   prove every key: Size {
-    if member.clips(key, baseline) {
+    if member.is_culprit(key, allowed_baseline) {
       any pair in all { pair.1.key == key }
     }
   }
@@ -234,7 +248,7 @@ fn suspects_with(
   all.sort_by_int(((place, _)) => place)
   suspects = all.map(((_, suspect)) => suspect)
   prove every key: Size {
-    if member.clips(key, baseline) { has_suspect(suspects, number, key) }
+    if member.is_culprit(key, allowed_baseline) { has_suspect(suspects, number, key) }
   }
 
   merge_by_key(suspects)

@@ -4,6 +4,9 @@
 pub data InkBox { left: i32, bottom: i32, right: i32, top: i32 }
   where left <= right and bottom <= top
 
+// A box takes 16 bytes, and a processor fetches 64 at a time.
+pub const boxes_per_cache_line = 4
+
 // Makes a box from outside data. Returns none if its edges are out of order, but can't tell which
 // way y grows. If yours grows downward, top is minus the least y, and bottom is minus the greatest.
 pub fn InkBox.from_edges(left: i32, bottom: i32, right: i32, top: i32) -> InkBox? {

@@ -42,6 +42,10 @@ pub type Store { pages: List<List<Plane>> = [] }
 
 const page_size = 4096
 
+// A block has at most one plane for each bit of a span. It has to lie within one page, and its size
+// isn't known until it's written, so a page needs this much room to take another.
+const max_block_planes = 32
+
 pub fn Store.new() -> Store { Store {} }
 
 // Whether the block's place in the store has the planes of its spans.
@@ -67,7 +71,7 @@ pub fn Store.add(edit self, spans: [Span]) -> Block {
   require spans.size == block_size
   claim result.spans == spans and @holds(result) and @extends(old self)
 
-  if @pages.last() is not some(last) or last.size + 32 > page_size {
+  if @pages.last() is not some(last) or last.size + max_block_planes > page_size {
     // The first page grows as it's filled, so that a small store stays small.
     @pages.push([])
     if @pages.size > 1 { @pages[@pages.size - 1].reserve_exact(page_size) }
@@ -432,8 +436,8 @@ simd fn Pass.count(self, store: Store, blocks: [Block]) -> [u32; max_rooms] {
   claim every i, room in @asked { result[i] == count_in(blocks, room) }
 
   var totals: [Plane; max_rooms] = [[0; 16]; max_rooms]
-  var too_tall: [Plane; max_rooms] = [[0; 16]; max_rooms]
-  var too_deep: [Plane; max_rooms] = [[0; 16]; max_rooms]
+  var past_top: [Plane; max_rooms] = [[0; 16]; max_rooms]
+  var past_bottom: [Plane; max_rooms] = [[0; 16]; max_rooms]
   for block in blocks.first_items(2) {
     coming = store.planes(block)
     for plane in 0..coming.size { coming.prefetch(plane) }
@@ -444,8 +448,8 @@ simd fn Pass.count(self, store: Store, blocks: [Block]) -> [u32; max_rooms] {
     invariant every i, room in @asked { is_total(totals[i], blocks, index, room) }
 
     planes = store.planes(block)
-    compare(planes[..block.above_bits], @above, edit too_tall)
-    compare(planes[block.above_bits..], @below, edit too_deep)
+    compare(planes[..block.above_bits], @above, edit past_top)
+    compare(planes[block.above_bits..], @below, edit past_bottom)
 
     // A slot's blocks are scattered among those of other slots. One is fetched a plane at a time,
     // so that the waiting overlaps the work.
@@ -456,7 +460,7 @@ simd fn Pass.count(self, store: Store, blocks: [Block]) -> [u32; max_rooms] {
 
       if i < coming.size { coming.prefetch(i) }
       (above, below) = @rooms[i]
-      (tall, deep) = (too_tall[above], too_deep[below])
+      (tall, deep) = (past_top[above], past_bottom[below])
       proof marks_greater(
         planes[..block.above_bits],
         0,

@@ -140,7 +140,9 @@ pub fn Records.clipped(self, rooms: [Room]) -> List<Placed> {
     invariant start <= @words.size and @has_found(found, next_large, rooms, start)
 
     group = @words[start..min(start + 64, @words.size)]
-    for step in 0..8 { group.prefetch(64 + 8 * step) }
+
+    // This fetches the next group, which has eight words in each cache line.
+    for cache_line in 0..8 { group.prefetch(64 + 8 * cache_line) }
 
     var marks = marks_of(group, limits)
     spec var seen = 0

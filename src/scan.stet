@@ -93,11 +93,15 @@ pub spec fn spans_of(glyphs: [InkBox]) -> [Span] {
   if last.has_ink() { earlier + [span_of(last.bottom, last.top)] } else { earlier }
 }
 
-// A caller's glyphs are seldom in the cache. Going past the end of this line is harmless, and tends
-// to fetch a later one.
+// A caller's glyphs are seldom in the cache, so a scan asks for them twelve groups early, to give
+// them time to arrive. The distance only affects speed, and the benchmark is the way to tune it.
+const prefetch_distance = 12 * 8
+
+// Fetches a later group of eight glyphs, which fills two cache lines. Going past the end of this
+// line of text is harmless, and tends to fetch a later one.
 inline fn prefetch_after(glyphs: [InkBox], at: Size) {
-  glyphs.prefetch(at + 96)
-  glyphs.prefetch(at + 100)
+  glyphs.prefetch(at + prefetch_distance)
+  glyphs.prefetch(at + prefetch_distance + ink.boxes_per_cache_line)
 }
 
 // Puts eight glyphs in eight lanes. Each step is one that a vector can do within its two halves.

@@ -416,8 +416,8 @@ pub spec fn Translation.allows(self, baseline: Int) -> Bool {
 }
 
 // Whether the string with this key is a culprit on a row that allows this baseline.
-pub spec fn Translation.clips(self, key: Int, baseline: Pixels) -> Bool {
-  @clips_ink(key, baseline) or @is_too_tall(key)
+pub spec fn Translation.is_culprit(self, key: Int, allowed_baseline: Pixels) -> Bool {
+  @clips_ink(key, allowed_baseline) or @is_too_tall(key)
 }
 
 pub spec fn Translation.is_too_tall(self, key: Int) -> Bool {
@@ -426,32 +426,32 @@ pub spec fn Translation.is_too_tall(self, key: Int) -> Bool {
 }
 
 // Whether a line with this key is clipped by its own design, or is taller than its row allows.
-pub spec fn Translation.clips_ink(self, key: Int, baseline: Pixels) -> Bool {
+pub spec fn Translation.clips_ink(self, key: Int, allowed_baseline: Pixels) -> Bool {
   design = @component.design
   any line in @lines {
     line.key == key
       and not (line.is_inside(design, @component.max_width)
-        and line.fits_above(baseline, design.font_size))
+        and line.fits_above(allowed_baseline, design.font_size))
   }
 }
 
 // The design, with its top edge lowered if it has more room above than its row allows. Moving the
 // baseline up instead would add room underneath, and hide the strings that the design clips there.
-inline fn Translation.trimmed_design(self, allowed: Pixels) -> Setting {
+inline fn Translation.trimmed_design(self, allowed_baseline: Pixels) -> Setting {
   design = @component.design
-  baseline = min(design.baseline, allowed)
+  baseline = min(design.baseline, allowed_baseline)
   Setting { ..design, baseline, line_height: baseline + design.line_height - design.baseline }
 }
 
 // Returns the records of the lines that are culprits on a row that allows this baseline, in order.
-pub fn Translation.clipped_lines(self, baseline: Pixels) -> List<Placed> {
+pub fn Translation.clipped_lines(self, allowed_baseline: Pixels) -> List<Placed> {
   claim every key: Size {
-    @clips_ink(key, baseline) == any placed in result { placed.record.key == key }
+    @clips_ink(key, allowed_baseline) == any placed in result { placed.record.key == key }
   }
 
   claim every placed in result { @has_font(placed.record.font) }
 
-  design = @trimmed_design(baseline)
+  design = @trimmed_design(allowed_baseline)
   rooms = @fonts.map((units_per_em, _) => room_of(design, units_per_em))
   prove every i, record in @records.all {
     records.is_clipped(record, rooms[record.font])
@@ -466,10 +466,10 @@ pub fn Translation.clipped_lines(self, baseline: Pixels) -> List<Placed> {
 pub spec fn Translation.has_font(self, font: Size) -> Bool { font < @fonts.size }
 
 // Returns how much more room a line needs than its design and its row allow.
-pub inline fn Translation.excess(self, record: Record, baseline: Pixels) -> Excess {
+pub inline fn Translation.excess(self, record: Record, allowed_baseline: Pixels) -> Excess {
   proved require @has_font(record.font)
 
-  record.excess(@trimmed_design(baseline), @fonts.key_at(record.font))
+  record.excess(@trimmed_design(allowed_baseline), @fonts.key_at(record.font))
 }
 
 pub spec fn Translation.has_tall_strings(self, tall: [Tally]) -> Bool {

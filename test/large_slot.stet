@@ -16,10 +16,10 @@ fn main() {
   design = Setting { font_size: 16, baseline: 14, line_height: 20 }
   page = Component { name: "page", design, min_font_size: 12, max_line_height: 40 }
   slot = Slot("hi", "page")
-  candidates = List.filled_by(35, step => Setting {
+  candidates = List.filled_by(35, index => Setting {
     font_size: 16,
-    baseline: 4 + step / 2,
-    line_height: 7 + step,
+    baseline: 4 + index / 2,
+    line_height: 7 + index,
   })
 
   var catalog = Catalog(["hi"], [page]), rng = random.new(1)

@@ -8,8 +8,8 @@ const letter = InkBox { left: 0, bottom: -200, right: 500, top: 750 }
 
 // String n has n % 5 + 1 lines, and its first is blank.
 fn add_round(edit catalog: Catalog, slot: Slot, round: Int) {
-  for step in 0..string_count {
-    number = if round % 2 == 0 { step } else { string_count - 1 - step }
+  for index in 0..string_count {
+    number = if round % 2 == 0 { index } else { string_count - 1 - index }
     if number % 5 < round { continue }
     catalog.add_line(slot, "string {number}", 1000, List.filled(round, letter))
   }

@@ -22,10 +22,10 @@ fn main() {
     }
   }
 
-  candidates = List.filled_by(2 * largest_size, step => Setting {
-    font_size: 1 + step % largest_size,
+  candidates = List.filled_by(2 * largest_size, index => Setting {
+    font_size: 1 + index % largest_size,
     baseline: 15,
-    line_height: 20 + step / largest_size,
+    line_height: 20 + index / largest_size,
   })
 
   found = catalog.count_overflows(slot, candidates).map(counts => counts.wide_lines)

@@ -82,9 +82,9 @@ test "the benchmark's text matches the model, with thousands of glyphs in a slot
 
   portal.rows.push(portal.slots().filter(slot => slot.language == "hi"))
   expect_plain_bounds(portal)
-  expect_plain_counts(portal, List.filled_by(8, step => Setting {
+  expect_plain_counts(portal, List.filled_by(8, index => Setting {
     font_size: 16,
-    baseline: 10 + step,
+    baseline: 10 + index,
     line_height: 20,
   }))
 

@@ -15,7 +15,7 @@ pub proof fn take_the_room(
   claim are_enough(named, members, keys) by {
     prove every member in members {
       every line in member.lines {
-        member.clips(line.key, allowed)
+        member.is_culprit(line.key, allowed)
           or line.is_inside(
             Setting { ..member.component.design, baseline: allowed },
             member.component.max_width,
