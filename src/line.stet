@@ -2,7 +2,7 @@
 
 import ./cell { Setting }
 import ./ink { InkBox }
-import ./units { FontSize, FontUnits, Length, Pixels, Reach, UnitsPerEm }
+import ./units { Pixels, Reach, UnitsPerEm }
 
 // The key is its number among the catalog's keys. Only claims see the glyphs.
 pub type Line {
@@ -94,50 +94,4 @@ pub proof fn reach_is_exact(line: Line, room: Int, size: Int) {
   claim line.fits_above(room, size) == line.reach().above.is_within(room, size)
   claim line.fits_below(room, size) == line.reach().below.is_within(room, size)
   claim line.fits_across(room, size) == line.reach().width.is_within(room, size)
-}
-
-// What's kept of a line: how far its ink goes above and below the baseline, and the pixels by which
-// it's too wide at the design's size. The font is its number among the slot's fonts.
-pub data Record { key: Size, font: Size, above: FontUnits, below: FontUnits, excess_width: Size }
-
-pub inline fn Line.record(self, font: Size, size: FontSize, max_width: Pixels?) -> Record {
-  reach = @reach()
-  var excess_width = 0
-
-  // Few lines are too wide, so the rest skip the division.
-  room = max_width else 0
-  if (max_width is not none) & (reach.width.units * size > room * @units_per_em) {
-    excess_width = reach.width.pixels(size) - room
-  }
-
-  Record { key: @key, font, above: reach.above.units, below: reach.below.units, excess_width }
-}
-
-// Whether the line crosses the top or the bottom of a setting's line box.
-pub inline fn Record.overflows(self, setting: Setting, units_per_em: UnitsPerEm) -> Bool {
-  (@above * setting.font_size > setting.baseline * units_per_em)
-    | (@below * setting.font_size > (setting.line_height - setting.baseline) * units_per_em)
-}
-
-// Returns how much more room the line needs than a setting of the design's size gives it.
-pub inline fn Record.excess(self, setting: Setting, units_per_em: UnitsPerEm) -> Excess {
-  above = Length { units: @above, units_per_em }.pixels(setting.font_size)
-  below = Length { units: @below, units_per_em }.pixels(setting.font_size)
-  Excess {
-    above: max(above - setting.baseline, 0),
-    below: max(below - (setting.line_height - setting.baseline), 0),
-    width: @excess_width,
-  }
-}
-
-// A line has an excess exactly when it would be clipped.
-pub proof fn excess_means_clipped(line: Line, font: Size, setting: Setting, max_width: Pixels?) {
-  spec record = line.record(font, setting.font_size, max_width)
-
-  claim (record.excess(setting, line.units_per_em).total() == 0)
-    == line.is_inside(setting, max_width)
-
-  reach_is_exact(line, setting.baseline, setting.font_size)
-  reach_is_exact(line, setting.line_height - setting.baseline, setting.font_size)
-  reach_is_exact(line, max_width else 0, setting.font_size)
 }

@@ -3,15 +3,105 @@
 part proofs/records
 
 import masks
-import ./line { Record }
+import ./cell { Setting }
+import ./line { Excess, Line }
 import ./planes { Room, Span }
+import ./units { FontSize, FontUnits, Length, Pixels, UnitsPerEm }
 
-// From the lowest bit up, a word holds these fields of a record:
+// What's kept of an inked line, to count it if a candidate clips it, and to name it as a culprit.
 //
-//   above (13 bits), font (3), below (13), excess_width (11), key (24)
-//
-// That puts above and below where a Span has them. A record that doesn't fit goes in `large`, and
-// its word is `placeholder`.
+// `above` and `below` serve for any setting. The width would need too many bits, so a record only
+// has the excess at the design's font size, which is all that a culprit needs. For other sizes,
+// there's Translation.largest_sizes.
+pub data Record {
+  key: Size,           // Its number among the catalog's keys.
+  font: Size,          // Its number among the slot's fonts.
+  above: FontUnits,    // How far the ink goes above the baseline.
+  below: FontUnits,    // How far it goes below.
+  excess_width: Size,  // The pixels by which it passes max_width.
+}
+
+pub inline fn Record.new(
+  line: Line,
+  font: Size,
+  design_size: FontSize,
+  max_width: Pixels?,
+) -> Record {
+  reach = line.reach()
+  var excess_width = 0
+
+  // Few lines are too wide, so the rest skip the division.
+  room = max_width else 0
+  if (max_width is not none) & (reach.width.units * design_size > room * line.units_per_em) {
+    excess_width = reach.width.pixels(design_size) - room
+  }
+
+  Record { key: line.key, font, above: reach.above.units, below: reach.below.units, excess_width }
+}
+
+// Whether a setting clips the line at the top or the bottom. Its width plays no part.
+pub inline fn Record.crosses_top_or_bottom(
+  self,
+  setting: Setting,
+  units_per_em: UnitsPerEm,
+) -> Bool {
+  (@above * setting.font_size > setting.baseline * units_per_em)
+    | (@below * setting.font_size > (setting.line_height - setting.baseline) * units_per_em)
+}
+
+// Whether the line is clipped at the top or the bottom, or is too wide. The width is only known at
+// the design's font size, so the room has to be for that size too.
+pub inline fn Record.crosses_any_side(self, room: Room) -> Bool {
+  (@above > room.above) | (@below > room.below) | (@excess_width > 0)
+}
+
+// Returns how much more room the line needs than a setting of the design's size gives it.
+pub inline fn Record.excess(self, setting: Setting, units_per_em: UnitsPerEm) -> Excess {
+  above = Length { units: @above, units_per_em }.pixels(setting.font_size)
+  below = Length { units: @below, units_per_em }.pixels(setting.font_size)
+  Excess {
+    above: max(above - setting.baseline, 0),
+    below: max(below - (setting.line_height - setting.baseline), 0),
+    width: @excess_width,
+  }
+}
+
+// A line has an excess exactly when it would be clipped. This is a law of Record.excess, and the
+// only proof about it. It's proved for every line, so nothing has to call it.
+pub proof fn excess_means_clipped(each: Line, font: Size, setting: Setting, max_width: Pixels?) {
+  spec record = Record(each, font, setting.font_size, max_width)
+
+  claim (record.excess(setting, each.units_per_em).total() == 0)
+    == each.is_inside(setting, max_width)
+
+  line.reach_is_exact(each, setting.baseline, setting.font_size)
+  line.reach_is_exact(each, setting.line_height - setting.baseline, setting.font_size)
+  line.reach_is_exact(each, max_width else 0, setting.font_size)
+}
+
+// From its lowest bit up, a word holds a record's fields in this order. The font fills the gap
+// that's left by putting above and below where a Span has them, at bits 0 and 16.
+const above_bits = 13
+const font_bits = 3
+const below_bits = 13
+const width_bits = 11
+const key_bits = 24
+
+const font_shift = above_bits
+const below_shift = font_shift + font_bits
+const width_shift = below_shift + below_bits
+const key_shift = width_shift + width_bits
+
+const above_mask = (1 << above_bits) - 1
+const font_mask = (1 << font_bits) - 1
+const below_mask = (1 << below_bits) - 1
+const width_mask = (1 << width_bits) - 1
+
+// This word stands for a record that doesn't fit in one. It takes up the last font number.
+const placeholder = u64.max_value()
+const packed_fonts = (1 << font_bits) - 1
+
+// Each record has a word. Those whose word is the placeholder are kept whole in `large`.
 pub type Records {
   words: List<u64> = [],
   pub readonly large: List<Record> = [],
@@ -19,11 +109,6 @@ pub type Records {
 }
   claim @words.size == @all.size and every i, record in @all { @words[i] == word_of(record) }
   claim @large == large_among(@all)
-
-const placeholder = u64.max_value()
-
-// The eighth font number is the placeholder's.
-const packed_fonts = 7
 
 pub fn Records.new() -> Records {
   claim result.all.is_empty()
@@ -40,10 +125,11 @@ pub inline fn Records.count(self) -> Size {
 pub inline fn Records.add(edit self, record: Record) {
   claim @all == old @all + [record]
 
-  fits = ((record.above | record.below) < 1 << 13)
+  fits = (record.above < 1 << above_bits)
+    & (record.below < 1 << below_bits)
     & (record.font < packed_fonts)
-    & (record.excess_width < 1 << 11)
-    & (record.key < 1 << 24)
+    & (record.excess_width < 1 << width_bits)
+    & (record.key < 1 << key_bits)
 
   if not fits { @large.push(record) }
   @words.push(if fits { pack(record) } else { placeholder })
@@ -51,11 +137,11 @@ pub inline fn Records.add(edit self, record: Record) {
 }
 
 pub spec fn is_small(record: Record) -> Bool {
-  record.above < 1 << 13
-    and record.below < 1 << 13
+  record.above < 1 << above_bits
+    and record.below < 1 << below_bits
     and record.font < packed_fonts
-    and record.excess_width < 1 << 11
-    and record.key < 1 << 24
+    and record.excess_width < 1 << width_bits
+    and record.key < 1 << key_bits
 }
 
 pub spec fn large_among(records: [Record]) -> [Record] {
@@ -63,23 +149,22 @@ pub spec fn large_among(records: [Record]) -> [Record] {
 }
 
 inline fn pack(record: Record) -> u64 {
-  require record.above < 1 << 13, record.font < packed_fonts, record.below < 1 << 13
-  require record.excess_width < 1 << 11, record.key < 1 << 24
+  proved require is_small(record)
 
   u64(record.above)
-    | (u64(record.font) << 13)
-    | (u64(record.below) << 16)
-    | (u64(record.excess_width) << 29)
-    | (u64(record.key) << 40)
+    | (u64(record.font) << font_shift)
+    | (u64(record.below) << below_shift)
+    | (u64(record.excess_width) << width_shift)
+    | (u64(record.key) << key_shift)
 }
 
 inline fn unpack(word: u64) -> Record {
   Record {
-    above: Int(word & 0x1fff),
-    font: Int((word >> 13) & 7),
-    below: Int((word >> 16) & 0x1fff),
-    excess_width: Int((word >> 29) & 0x7ff),
-    key: Int(word >> 40),
+    above: Int(word & above_mask),
+    font: Int((word >> font_shift) & font_mask),
+    below: Int((word >> below_shift) & below_mask),
+    excess_width: Int((word >> width_shift) & width_mask),
+    key: Int(word >> key_shift),
   }
 }
 
@@ -107,7 +192,8 @@ inline fn span_in(word: u64, font: Size) -> Span {
   require font < packed_fonts
 
   low = u32.wrap(word)
-  if low & 0xe000 == u32(font) << 13 { low & 0x1fff_1fff } else { 0 }
+  is_in_font = low & (font_mask << font_shift) == u32(font) << font_shift
+  if is_in_font { low & (above_mask | (below_mask << below_shift)) } else { 0 }
 }
 
 // How many of a font's lines stick out of a room, apart from the large ones.
@@ -132,7 +218,8 @@ pub fn Records.clipped(self, rooms: [Room]) -> List<Placed> {
   for font, room in rooms.first_items(packed_fonts) { limits[font] = room }
 
   prove every i, record in @all {
-    is_marked(@words[i], limits) == (not is_small(record) or is_clipped(record, rooms[record.font]))
+    is_marked(@words[i], limits)
+      == (not is_small(record) or record.crosses_any_side(rooms[record.font]))
   }
 
   var found = List<Placed>(), next_large: Size = 0, start: Size = 0
@@ -167,7 +254,9 @@ pub fn Records.clipped(self, rooms: [Room]) -> List<Placed> {
 
       record = @large[next_large]
       next_large += 1
-      if is_clipped(record, rooms[record.font]) { found.push(Placed { place: start + at, record }) }
+      if record.crosses_any_side(rooms[record.font]) {
+        found.push(Placed { place: start + at, record })
+      }
     }
 
     proof skips(self, rooms, start + seen, start + group.size)
@@ -178,7 +267,7 @@ pub fn Records.clipped(self, rooms: [Room]) -> List<Placed> {
 }
 
 pub spec fn clipped_among(records: [Record], rooms: [Room]) -> [Record] {
-  records.filter(record => rooms.get(record.font) is some(room) and is_clipped(record, room))
+  records.filter(record => rooms.get(record.font) is some(room) and record.crosses_any_side(room))
 }
 
 // Which lines are clipped is hard to predict, so they're marked without a branch.
@@ -202,9 +291,5 @@ inline fn marks_of(words: [u64], limits: [Room; packed_fonts + 1]) -> u64 {
 
 inline fn is_marked(word: u64, limits: [Room; packed_fonts + 1]) -> Bool {
   record = unpack(word)
-  is_clipped(record, limits[record.font])
-}
-
-pub inline fn is_clipped(record: Record, room: Room) -> Bool {
-  (record.above > room.above) | (record.below > room.below) | (record.excess_width > 0)
+  record.crosses_any_side(limits[record.font])
 }

@@ -5,9 +5,9 @@ part proofs/translation
 import parallel
 import ./cell { Cell, Component, Setting }
 import ./ink { InkBox }
-import ./line { Excess, Line, Record }
+import ./line { Excess, Line }
 import ./planes { Gauge, Room, Store }
-import ./records { Placed, Records }
+import ./records { Placed, Record, Records }
 import ./spans { Spans }
 import ./strings { LineCount, Strings, Tally }
 import ./units { FontSize, FontUnits, Length, Pixels, Reach, UnitsPerEm }
@@ -65,7 +65,12 @@ pub type Translation {
   fonts: Map<UnitsPerEm, FontInk> = Map(),
   last_font: Size = 0,
   records: Records = Records(),
-  largest_sizes: List<u16> = [],  // Each line's largest font size within max_width, if it's given.
+
+  // Each line's largest font size within max_width, if that's given. This is for counting wide
+  // lines at any size, and a record's excess_width is for a culprit's pixels at the design's. Both
+  // are rounded, so neither can be worked out from the other.
+  largest_sizes: List<u16> = [],
+
   pub readonly strings: Strings = Strings(),  // This stays empty if there's no max_height.
   pub readonly lines: ProofOnly<List<Line>> = proof_only([]),
 }
@@ -83,7 +88,8 @@ pub type Translation {
   claim every i, record in @records.all {
     record.font < @fonts.size
       and @fonts.entry_list()[record.font].key == @lines[i].units_per_em
-      and record == @lines[i].record(record.font, @component.design.font_size, @component.max_width)
+      and record
+        == Record(@lines[i], record.font, @component.design.font_size, @component.max_width)
   }
 
 pub fn Translation.new(language: Str, take component: Component) -> Translation {
@@ -120,7 +126,7 @@ pub inline fn Translation.add_line(
   font.bounds = font.bounds.union(bounds)
   font.widest = max(font.widest, line.reach().width.units)
 
-  @records.add(line.record(@last_font, @component.design.font_size, @component.max_width))
+  @records.add(Record(line, @last_font, @component.design.font_size, @component.max_width))
   if @component.max_width is some(room) { @largest_sizes.push(line.largest_size(room)) }
   @lines = proof_only(@lines + [line])
 }
@@ -399,7 +405,9 @@ fn Translation.count_font(self, store: Store, font: Size, gauge: Gauge) -> List<
 fn Translation.count_large(self, candidate: Setting) -> Size {
   claim result == @large_lines_out(@records.large, candidate)
 
-  @records.large.count(record => record.overflows(candidate, @fonts.key_at(record.font)))
+  @records.large.count(
+    record => record.crosses_top_or_bottom(candidate, @fonts.key_at(record.font))
+  )
 }
 
 pub spec fn Translation.has_keys_below(self, count: Int) -> Bool {
@@ -454,7 +462,7 @@ pub fn Translation.clipped_lines(self, allowed_baseline: Pixels) -> List<Placed>
   design = @trimmed_design(allowed_baseline)
   rooms = @fonts.map((units_per_em, _) => room_of(design, units_per_em))
   prove every i, record in @records.all {
-    records.is_clipped(record, rooms[record.font])
+    record.crosses_any_side(rooms[record.font])
       == not @lines[i].is_inside(design, @component.max_width)
   } by {
     clipped_means_outside(@lines[i], record.font, design, @component.max_width)

@@ -27,7 +27,7 @@ proof fn steps(records: Records, rooms: [Room], at: Int) {
   spec large = large_among(records.all[..at]).size
   claim clipped_among(records.all[..at + 1], rooms)
     == clipped_among(records.all[..at], rooms)
-      + if is_clipped(record, rooms[record.font]) { [record] } else { [] }
+      + if record.crosses_any_side(rooms[record.font]) { [record] } else { [] }
   claim large_among(records.all[..at + 1]).size == large + Int(not is_small(record))
   claim is_small(record) or records.large.get(large) == record
 
@@ -38,7 +38,9 @@ proof fn skips(records: Records, rooms: [Room], from: Int, to: Int) {
   require 0 <= from <= to <= records.all.size
   require every i in from..to {
     record = records.all[i]
-    record.font < rooms.size and is_small(record) and not is_clipped(record, rooms[record.font])
+    record.font < rooms.size
+      and is_small(record)
+      and not record.crosses_any_side(rooms[record.font])
   }
 
   decreases to - from

@@ -76,8 +76,8 @@ proof fn font_bounds_are_exact(member: Translation, units_per_em: UnitsPerEm) {
 }
 
 proof fn clipped_means_outside(each: Line, font: Size, setting: Setting, max_width: Pixels?) {
-  spec record = each.record(font, setting.font_size, max_width)
-  claim records.is_clipped(record, room_of(setting, each.units_per_em))
+  spec record = Record(each, font, setting.font_size, max_width)
+  claim record.crosses_any_side(room_of(setting, each.units_per_em))
     == not each.is_inside(setting, max_width)
 
   line.reach_is_exact(each, setting.baseline, setting.font_size)
@@ -128,7 +128,8 @@ spec fn Translation.packed_lines_out(self, end: Int, fonts: Int, setting: Settin
 
 spec fn Translation.large_lines_out(self, large: [Record], setting: Setting) -> Int {
   large.count(
-    record => record.font < @fonts.size and record.overflows(setting, @fonts.key_at(record.font))
+    record => record.font < @fonts.size
+      and record.crosses_top_or_bottom(setting, @fonts.key_at(record.font))
   )
 }
 
