@@ -16,6 +16,7 @@ import ./src/ink
 import ./src/line
 import ./src/names { Names }
 import ./src/planes { Store }
+import ./src/slot
 import ./src/translation { Translation }
 import ./src/units
 
@@ -26,7 +27,7 @@ pub type UnitsPerEm = units.UnitsPerEm
 pub type InkBox = ink.InkBox
 pub type Setting = cell.Setting
 pub type Component = cell.Component
-pub type Slot = translation.Slot
+pub type Slot = slot.Slot
 pub type Overflows = translation.Overflows
 pub type Advice = advice.Advice
 pub type Verdict = advice.Verdict

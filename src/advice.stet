@@ -4,7 +4,7 @@ import ./cell { Cell, Setting }
 import ./culprits { Culprit }
 import ./names { Names }
 import ./row
-import ./translation { Slot, Translation }
+import ./translation { Translation }
 import ./units { Pixels }
 
 // The least max_line_height, max_width and max_height, in pixels, that a slot needs for its row to

@@ -5,8 +5,9 @@ part proofs/culprits
 import ./cell { Setting }
 import ./line { Excess }
 import ./names { Names }
+import ./slot { Slot }
 import ./strings { Tally }
-import ./translation { Slot, Translation }
+import ./translation { Translation }
 import ./units { Pixels }
 
 // A string that forces extra room, and by how much its component's design would clip it. On a

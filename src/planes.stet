@@ -5,7 +5,9 @@
 
 part proofs/planes, proofs/counting
 
+import ./cell { Setting }
 import ./ink { InkBox }
+import ./units { UnitsPerEm }
 
 // How far a box goes above the baseline, in the low 16 bits, and below it, in the high 16. Zero
 // passes no limit, so it serves as padding.
@@ -233,6 +235,23 @@ inline fn swap_pair(first: Plane, second: Plane, shift: Int, mask: u32) -> (Plan
 
 // The font units that a line box has above and below its baseline.
 pub data Room { above: Size, below: Size }
+
+// Edges are whole numbers, so rounding the room down doesn't change which of them are inside it.
+pub fn room_of(setting: Setting, units_per_em: UnitsPerEm) -> Room {
+  claim every edge: Int {
+    (edge <= result.above) == (edge * setting.font_size <= setting.baseline * units_per_em)
+  }
+
+  claim every edge: Int {
+    (edge <= result.below)
+      == (edge * setting.font_size <= (setting.line_height - setting.baseline) * units_per_em)
+  }
+
+  Room {
+    above: setting.baseline * units_per_em / setting.font_size,
+    below: (setting.line_height - setting.baseline) * units_per_em / setting.font_size,
+  }
+}
 
 // Four limits for one side, which are compared together. For each bit of each limit, this has all
 // ones if that bit is zero. `ends` has all ones if the limit has no bits from there up.

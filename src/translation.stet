@@ -1,21 +1,17 @@
 // Holds the measurements of all the lines that one component shows in one language.
 
-part proofs/translation
+part safety, proofs/translation
 
 import parallel
 import ./cell { Cell, Component, Setting }
 import ./ink { InkBox }
 import ./line { Excess, Line }
-import ./planes { Gauge, Room, Store }
+import ./planes { Gauge, Store, room_of }
 import ./records { Placed, Record, Records }
+import ./slot { Slot }
 import ./spans { Spans }
 import ./strings { LineCount, Strings, Tally }
 import ./units { FontSize, FontUnits, Length, Pixels, Reach, UnitsPerEm }
-
-// Names one language in one component.
-pub data Slot { language: Text, component: Text }
-
-pub fn Slot.new(language: Str, component: Str) -> Slot { Slot { language, component } }
 
 // How many lines and glyphs would cross the top or the bottom of the line box, how many strings
 // would be taller than max_height, and how many lines would be wider than max_width.
@@ -188,52 +184,6 @@ pub spec fn is_reached(reach: Reach, lines: [Line]) -> Bool {
   (reach.above.units == 0 or any line in lines { line.reach().above == reach.above })
     and (reach.below.units == 0 or any line in lines { line.reach().below == reach.below })
     and (reach.width.units == 0 or any line in lines { line.reach().width == reach.width })
-}
-
-// Whether a setting keeps to the component's limits, and shows all of every line.
-pub spec fn Translation.is_safe(self, setting: Setting) -> Bool {
-  @component.allows(setting)
-    and (if @component.max_height is some(room) { @fits_height(room, setting.line_height) })
-    and every line in @lines { line.is_inside(setting, @component.max_width) }
-}
-
-// Whether a setting cuts off none of the text, even if the component doesn't allow its sizes.
-pub spec fn Translation.shows_all(self, setting: Setting) -> Bool {
-  (every line in @lines { line.is_inside(setting, @component.max_width) })
-    and if @component.max_height is some(room) {
-      every key in @strings.keys { @strings.lines_of(key) * setting.line_height <= room }
-    }
-}
-
-// Whether no safe line height is better than a setting's, at its font size and baseline.
-pub spec fn Translation.has_best_line(self, setting: Setting) -> Bool {
-  every other: Setting {
-    if @is_safe(other) { not @component.has_better_line(other, setting) }
-  }
-}
-
-// Whether so many pixels hold all the lines of each string, and one line even if there's no string.
-pub spec fn Translation.fits_height(self, room: Int, line_height: Int) -> Bool {
-  line_height <= room
-    and every key in @strings.keys { @strings.lines_of(key) * line_height <= room }
-}
-
-// Whether any setting on this baseline is safe.
-pub spec fn Translation.can_use(self, baseline: Pixels) -> Bool {
-  any setting: Setting { setting.baseline == baseline and @is_safe(setting) }
-}
-
-// These three say that so many pixels hold every line at the smallest size.
-pub spec fn Translation.fits_above(self, room: Int) -> Bool {
-  every line in @lines { line.fits_above(room, @component.min_font_size) }
-}
-
-pub spec fn Translation.fits_below(self, room: Int) -> Bool {
-  every line in @lines { line.fits_below(room, @component.min_font_size) }
-}
-
-pub spec fn Translation.fits_across(self, room: Int) -> Bool {
-  every line in @lines { line.fits_across(room, @component.min_font_size) }
 }
 
 // The glyphs of all the lines that are measured in these units.
@@ -414,15 +364,6 @@ pub spec fn Translation.has_keys_below(self, count: Int) -> Bool {
   (every line in @lines { line.key < count }) and every key in @strings.keys { key < count }
 }
 
-// Whether the baseline can go this far down without the slot's ink needing a taller line than its
-// design has. The design's own baseline is always allowed.
-pub spec fn Translation.allows(self, baseline: Int) -> Bool {
-  design = @component.design
-  room = design.line_height - baseline
-  baseline <= design.baseline
-    or (room >= 0 and every line in @lines { line.fits_below(room, design.font_size) })
-}
-
 // Whether the string with this key is a culprit on a row that allows this baseline.
 pub spec fn Translation.is_culprit(self, key: Int, allowed_baseline: Pixels) -> Bool {
   @clips_ink(key, allowed_baseline) or @is_too_tall(key)
@@ -497,21 +438,4 @@ pub fn Translation.tall_strings(self) -> List<Tally> {
 pub fn Translation.excess_height(self, tally: Tally) -> Size {
   room = @component.max_height else return 0
   tally.excess(@component.design.line_height, room)
-}
-
-// Edges are whole numbers, so rounding the room down doesn't change which of them are inside it.
-fn room_of(setting: Setting, units_per_em: UnitsPerEm) -> Room {
-  claim every edge: Int {
-    (edge <= result.above) == (edge * setting.font_size <= setting.baseline * units_per_em)
-  }
-
-  claim every edge: Int {
-    (edge <= result.below)
-      == (edge * setting.font_size <= (setting.line_height - setting.baseline) * units_per_em)
-  }
-
-  Room {
-    above: setting.baseline * units_per_em / setting.font_size,
-    below: (setting.line_height - setting.baseline) * units_per_em / setting.font_size,
-  }
 }
