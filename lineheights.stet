@@ -15,6 +15,7 @@ import ./src/culprits
 import ./src/ink
 import ./src/line
 import ./src/names { Names }
+import ./src/overflows
 import ./src/planes { Store }
 import ./src/slot
 import ./src/translation { Translation }
@@ -28,7 +29,7 @@ pub type InkBox = ink.InkBox
 pub type Setting = cell.Setting
 pub type Component = cell.Component
 pub type Slot = slot.Slot
-pub type Overflows = translation.Overflows
+pub type Overflows = overflows.Overflows
 pub type Advice = advice.Advice
 pub type Verdict = advice.Verdict
 pub type Limits = advice.Limits
@@ -245,7 +246,7 @@ pub fn Catalog.count_overflows(self, slot: Slot, candidates: [Setting]) -> List<
     fails UnknownSlot {
   claim succeeds == @has(slot)
   claim every member in @translations {
-    if member.slot == slot { succeeds and member.has_overflows(candidates, result) }
+    if member.slot == slot { succeeds and overflows.are_exact(member, candidates, result) }
   }
 
   // All zeros means that no text is cut off. A safe setting gets them, so a recommended one does.
@@ -257,10 +258,10 @@ pub fn Catalog.count_overflows(self, slot: Slot, candidates: [Setting]) -> List<
       }
     }
   } by {
-    translation.clean_means_shown(member, candidates, result, i)
+    overflows.clean_means_shown(member, candidates, result, i)
   }
 
-  @translations[@index_of(slot)].count_overflows(@store, candidates)
+  overflows.count(@translations[@index_of(slot)], @store, candidates)
 }
 
 // Gives these slots one baseline. Rows that have a slot in common become one row.

@@ -2,26 +2,18 @@
 
 part safety, proofs/translation
 
-import parallel
 import ./cell { Cell, Component, Setting }
 import ./ink { InkBox }
 import ./line { Excess, Line }
-import ./planes { Gauge, Store, room_of }
+import ./planes { Store, room_of }
 import ./records { Placed, Record, Records }
 import ./slot { Slot }
 import ./spans { Spans }
-import ./strings { LineCount, Strings, Tally }
-import ./units { FontSize, FontUnits, Length, Pixels, Reach, UnitsPerEm }
-
-// How many lines and glyphs would cross the top or the bottom of the line box, how many strings
-// would be taller than max_height, and how many lines would be wider than max_width.
-pub data Overflows { lines: Int, glyphs: Int, tall_strings: Int = 0, wide_lines: Int = 0 }
-
-// Whether every count is zero.
-pub spec fn Overflows.is_clean(self) -> Bool { self == Overflows { lines: 0, glyphs: 0 } }
+import ./strings { Strings, Tally }
+import ./units { FontUnits, Length, Pixels, Reach, UnitsPerEm }
 
 // The ink of the lines that are measured in the same font units.
-type FontInk { bounds: InkBox, widest: FontUnits = 0, glyphs: Spans = Spans.new() }
+pub type FontInk { bounds: InkBox, widest: FontUnits = 0, pub readonly glyphs: Spans = Spans.new() }
 
 fn FontInk.reach(self, units_per_em: UnitsPerEm) -> Reach {
   claim every line: Line {
@@ -58,14 +50,14 @@ spec fn FontInk.is_tight(self, units_per_em: UnitsPerEm, lines: [Line]) -> Bool 
 pub type Translation {
   pub readonly slot: Slot,
   pub readonly component: Component,
-  fonts: Map<UnitsPerEm, FontInk> = Map(),
+  pub readonly fonts: Map<UnitsPerEm, FontInk> = Map(),
   last_font: Size = 0,
-  records: Records = Records(),
+  pub readonly records: Records = Records(),
 
   // Each line's largest font size within max_width, if that's given. This is for counting wide
   // lines at any size, and a record's excess_width is for a culprit's pixels at the design's. Both
   // are rounded, so neither can be worked out from the other.
-  largest_sizes: List<u16> = [],
+  pub readonly largest_sizes: List<u16> = [],
 
   pub readonly strings: Strings = Strings(),  // This stays empty if there's no max_height.
   pub readonly lines: ProofOnly<List<Line>> = proof_only([]),
@@ -219,145 +211,6 @@ pub fn Translation.ink_bounds(self) -> Map<UnitsPerEm, InkBox> {
   }
 
   Map.of_pairs(@fonts.map((units_per_em, font) => (units_per_em, font.bounds)))
-}
-
-// Whether these are the counts that a plain scan of every glyph finds for each candidate.
-pub spec fn Translation.has_overflows(self, candidates: [Setting], found: [Overflows]) -> Bool {
-  found.size == candidates.size and every i, candidate in candidates {
-    found[i].lines == @lines.count(line => line.overflowing_glyphs(candidate) > 0)
-      and found[i].glyphs == @lines.sum(line => line.overflowing_glyphs(candidate))
-      and found[i].tall_strings == @too_tall_at(candidate.line_height)
-      and found[i].wide_lines == @too_wide_at(candidate.font_size)
-  }
-}
-
-spec fn Translation.too_tall_at(self, line_height: Int) -> Int {
-  if @component.max_height is some(room) { @strings.taller_than(room, line_height) } else { 0 }
-}
-
-spec fn Translation.too_wide_at(self, size: Int) -> Int {
-  room = @component.max_width else return 0
-  @lines.count(line => not line.fits_across(room, size))
-}
-
-pub fn Translation.count_overflows(self, store: Store, candidates: [Setting]) -> List<Overflows> {
-  proved require @is_in(store)
-  claim @has_overflows(candidates, result)
-
-  var totals = List.filled(candidates.size, Overflows { lines: 0, glyphs: 0 })
-  for font in 0..@fonts.size {
-    invariant totals.size == candidates.size
-    invariant every i, candidate in candidates { @is_total(totals[i], font, candidate) }
-
-    units_per_em = @fonts.key_at(font)
-    counts =
-      @count_font(store, font, Gauge(candidates.map(candidate => room_of(candidate, units_per_em))))
-    prove every i, candidate in candidates {
-      @packed_lines_out(@lines.size, font + 1, candidate) == totals[i].lines + counts[i].lines
-        and @glyphs_out(@lines.size, font + 1, candidate) == totals[i].glyphs + counts[i].glyphs
-    } by {
-      adds_font(self, @lines.size, font, candidate)
-    }
-
-    totals = List.filled_by(totals.size, i => Overflows {
-      lines: totals[i].lines + counts[i].lines,
-      glyphs: totals[i].glyphs.checked_add(counts[i].glyphs)
-        else panic("a slot has fewer than 2^63 glyphs"),
-    })
-  }
-
-  prove every i, candidate in candidates {
-    totals[i].lines + @large_lines_out(@records.large, candidate)
-        == @lines.count(line => line.overflowing_glyphs(candidate) > 0)
-      and totals[i].glyphs == @lines.sum(line => line.overflowing_glyphs(candidate))
-  } by {
-    counts_every_line(self, @lines.size, candidate)
-  }
-
-  line_counts = @strings.line_counts()
-  wide_lines = @count_wide(candidates)
-  List.filled_by(totals.size, i => Overflows {
-    ..totals[i],
-    lines: totals[i].lines + @count_large(candidates[i]),
-    tall_strings: @count_tall(line_counts, candidates[i]),
-    wide_lines: wide_lines[i],
-  })
-}
-
-fn Translation.count_tall(self, line_counts: [LineCount], candidate: Setting) -> Size {
-  proved require @strings.has_line_counts(line_counts)
-  claim result == @too_tall_at(candidate.line_height)
-
-  room = @component.max_height else return 0
-  fitting = line_counts.partition_point(lines => lines * candidate.line_height <= room)
-  prove every i, lines in line_counts { (lines * candidate.line_height > room) == (i >= fitting) }
-  prove line_counts.count(lines => lines * candidate.line_height > room)
-    == line_counts.size - fitting
-  line_counts.size - fitting
-}
-
-// Candidates often have a font size in common, which is counted once.
-fn Translation.count_wide(self, candidates: [Setting]) -> List<Size> {
-  claim result.size == candidates.size
-  claim every i, candidate in candidates { result[i] == @too_wide_at(candidate.font_size) }
-
-  if @component.max_width is none { return List.filled(candidates.size, 0) }
-
-  var counted = Map<FontSize, Size>()
-  candidates.map(candidate => {
-    invariant every size, count in counted { count == @too_wide_at(size) }
-
-    counted.get_or_insert_by(candidate.font_size, () => @count_wide_at(candidate.font_size))
-  })
-}
-
-simd fn Translation.count_wide_at(self, size: FontSize) -> Size {
-  proved require @component.max_width is not none
-  claim result == @too_wide_at(size)
-
-  proof sizes_count_as_lines(@largest_sizes, @lines, @component.max_width else 0, size)
-  @largest_sizes.count(largest => largest < u16(size))
-}
-
-// Counts one font's glyphs, and those of its lines that are packed.
-fn Translation.count_font(self, store: Store, font: Size, gauge: Gauge) -> List<Overflows> {
-  require font < @fonts.size
-  proved require @is_in(store)
-  claim result.size == gauge.rooms.size
-  claim every i, room in gauge.rooms {
-    result[i].lines == records.count_packed(@records.all, font, room)
-      and result[i].glyphs == spans.count_boxes(@fonts.value_at(font).glyphs.boxes, room)
-  }
-
-  // The first job counts the lines, and each of the others a part of the glyphs.
-  glyphs = @fonts.value_at(font).glyphs
-  jobs = parallel.filled_by(1 + glyphs.part_count(), job => {
-    if job > 0 {
-      return (List<Int>(), glyphs.count_part(store, gauge, job - 1))
-    }
-
-    (gauge.count_spans(@records.spans(font)), glyphs.count_rest(store, gauge))
-  })
-
-  (lines, rest) = jobs[0]
-  List.filled_by(gauge.rooms.size, i => {
-    var in_parts = 0
-    for part in 0..glyphs.part_count() {
-      invariant in_parts == glyphs.count_before(part, gauge.rooms[i])
-
-      in_parts += jobs[part + 1].1[i]
-    }
-
-    Overflows { lines: lines[i], glyphs: in_parts + rest[i] }
-  })
-}
-
-fn Translation.count_large(self, candidate: Setting) -> Size {
-  claim result == @large_lines_out(@records.large, candidate)
-
-  @records.large.count(
-    record => record.crosses_top_or_bottom(candidate, @fonts.key_at(record.font))
-  )
 }
 
 pub spec fn Translation.has_keys_below(self, count: Int) -> Bool {
