@@ -6,16 +6,13 @@ import ./cell { Setting }
 import ./line { Excess }
 import ./names { Names }
 import ./slot { Slot }
-import ./strings { Tally }
+import ./suspects { Suspect, add_suspects, has_suspect, is_culprit, is_too_tall }
 import ./translation { Translation }
 import ./units { Pixels }
 
 // A string that forces extra room, and by how much its component's design would clip it. On a
 // shared row, the room above the baseline is also no more than the row allows.
 pub data Culprit { slot: Slot, key: Text, excess: Excess }
-
-// A culprit with numbers in place of its names, which is much cheaper to merge and sort.
-data Suspect { member: Size, key: Size, excess: Excess }
 
 // Whether a row allows its baseline to go this far down, and no further.
 pub spec fn is_last_allowed(baseline: Pixels, members: [read Translation]) -> Bool {
@@ -36,13 +33,13 @@ pub spec fn are_exact(
       any number, key in keys {
         culprit.slot == member.slot
           and culprit.key == key
-          and member.is_culprit(number, allowed_baseline)
+          and is_culprit(member, number, allowed_baseline)
       }
     }
   })
     and every member in members {
       every number, key in keys {
-        if member.is_culprit(number, allowed_baseline) {
+        if is_culprit(member, number, allowed_baseline) {
           any culprit in culprits { culprit.slot == member.slot and culprit.key == key }
         }
       }
@@ -85,7 +82,7 @@ spec fn others_fit(
           or is_named(culprits, member, line.key, keys)
       })
       and every key in member.strings.keys {
-        not member.is_too_tall(key) or is_named(culprits, member, key, keys)
+        not is_too_tall(member, key) or is_named(culprits, member, key, keys)
       }
   }
 }
@@ -96,10 +93,6 @@ spec fn is_named(culprits: [Culprit], member: Translation, key: Int, keys: [Text
 
 pub spec fn is_worst_first(culprits: [Culprit]) -> Bool {
   every i in 1..culprits.size { culprits[i - 1].excess.total() >= culprits[i].excess.total() }
-}
-
-spec fn has_suspect(suspects: [Suspect], member: Int, key: Int) -> Bool {
-  any suspect in suspects { suspect.member == member and suspect.key == key }
 }
 
 // Returns the culprits worst first. A string that wraps has several lines with one key. It's named
@@ -113,12 +106,7 @@ pub fn of_row(members: [read Translation], allowed_baseline: Pixels, keys: Names
   for number, member in members {
     invariant are_suspects(suspects, members[..number], allowed_baseline)
 
-    tall = member.tall_strings()
-    if tall.is_empty() {
-      add_suspects(edit suspects, number, member, allowed_baseline)
-    } else {
-      suspects.append(suspects_with(tall, number, member, allowed_baseline))
-    }
+    add_suspects(edit suspects, number, member, allowed_baseline)
   }
 
   suspects.sort_by_int(suspect => -suspect.excess.total())
@@ -126,7 +114,7 @@ pub fn of_row(members: [read Translation], allowed_baseline: Pixels, keys: Names
   prove every suspect in suspects {
     suspect.member < members.size
       and suspect.key < keys.all.size
-      and members[suspect.member].is_culprit(suspect.key, allowed_baseline)
+      and is_culprit(members[suspect.member], suspect.key, allowed_baseline)
   }
 
   named = List.filled_by(suspects.size, index => {
@@ -155,123 +143,11 @@ spec fn are_suspects(
 ) -> Bool {
   (every suspect in suspects {
     suspect.member < members.size
-      and members[suspect.member].is_culprit(suspect.key, allowed_baseline)
+      and is_culprit(members[suspect.member], suspect.key, allowed_baseline)
   })
     and every number, member in members {
       every key: Size {
-        if member.is_culprit(key, allowed_baseline) { has_suspect(suspects, number, key) }
+        if is_culprit(member, key, allowed_baseline) { has_suspect(suspects, number, key) }
       }
     }
-}
-
-fn add_suspects(
-  edit suspects: List<Suspect>,
-  number: Size,
-  member: Translation,
-  allowed_baseline: Pixels,
-) {
-  claim (old suspects).is_prefix_of(suspects)
-  claim every suspect in suspects[old suspects.size..] {
-    suspect.member == number and member.clips_ink(suspect.key, allowed_baseline)
-  }
-
-  claim every key: Size {
-    if member.clips_ink(key, allowed_baseline) {
-      has_suspect(suspects[old suspects.size..], number, key)
-    }
-  }
-
-  first = suspects.size
-  var last_key = -1, is_in_order = true
-  clipped = member.clipped_lines(allowed_baseline)
-  for done, placed in clipped {
-    invariant if done == 0 {
-      last_key == -1
-    } else {
-      suspects.size > first and suspects[suspects.size - 1].key == last_key
-    }
-
-    invariant every i in 0..done {
-      any j in first..suspects.size { suspects[j].key == clipped[i].record.key }
-    }
-
-    (key, excess) = (placed.record.key, member.excess(placed.record, allowed_baseline))
-    if key == last_key {
-      edit last = suspects[suspects.size - 1]
-      last.excess = last.excess.union(excess)
-    } else {
-      suspects.push(Suspect { member: number, key, excess })
-    }
-
-    if key < last_key { is_in_order = false }
-    last_key = key
-  }
-
-  // While the keys are in order, a string's lines are next to each other.
-  if not is_in_order { suspects.append(merge_by_key(suspects.split_off(first))) }
-}
-
-// Returns the suspects of a slot where some strings are too tall. Every line of those counts as
-// clipped, so they go among the others by their first lines, even blank ones.
-fn suspects_with(
-  tall: [Tally],
-  number: Size,
-  member: Translation,
-  allowed_baseline: Pixels,
-) -> List<Suspect> {
-  proved require member.has_tall_strings(tall)
-  claim every suspect in result {
-    suspect.member == number and member.is_culprit(suspect.key, allowed_baseline)
-  }
-
-  claim every key: Size {
-    if member.is_culprit(key, allowed_baseline) { has_suspect(result, number, key) }
-  }
-
-  clipped = member.clipped_lines(allowed_baseline)
-  var all = tall.map(tally => {
-    excess = Excess { above: 0, below: 0, width: 0, height: member.excess_height(tally) }
-    (tally.place, Suspect { member: number, key: tally.key, excess })
-  })
-
-  all.append(clipped.map(placed => {
-    excess = member.excess(placed.record, allowed_baseline)
-    (placed.place, Suspect { member: number, key: placed.record.key, excess })
-  }))
-
-  prove every key: Size {
-    if member.is_culprit(key, allowed_baseline) {
-      any pair in all { pair.1.key == key }
-    }
-  }
-
-  // A blank line has the same place as the next inked one, and the sort keeps it ahead.
-  all.sort_by_int(((place, _)) => place)
-  suspects = all.map(((_, suspect)) => suspect)
-  prove every key: Size {
-    if member.is_culprit(key, allowed_baseline) { has_suspect(suspects, number, key) }
-  }
-
-  merge_by_key(suspects)
-}
-
-fn merge_by_key(suspects: [Suspect]) -> List<Suspect> {
-  claim every kept in result { has_suspect(suspects, kept.member, kept.key) }
-  claim every suspect in suspects {
-    any kept in result { kept.key == suspect.key }
-  }
-
-  var merged = Map<Size, Suspect>()
-  for done, suspect in suspects {
-    invariant every key, kept in merged {
-      kept.key == key and has_suspect(suspects, kept.member, key)
-    }
-
-    invariant every i in 0..done { merged.has(suspects[i].key) }
-
-    edit worst = merged.get_or_insert(suspect.key, suspect)
-    worst.excess = worst.excess.union(suspect.excess)
-  }
-
-  merged.values()
 }

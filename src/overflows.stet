@@ -84,8 +84,7 @@ fn count_clipped(member: Translation, store: Store, candidates: [Setting]) -> Li
       and result[i].glyphs == clipped_glyphs_at(member, candidate)
   }
 
-  var totals =
-    candidates.map(candidate => Clipped { lines: count_large_lines(member, candidate), glyphs: 0 })
+  var totals = count_large_lines(member, candidates).map(lines => Clipped { lines, glyphs: 0 })
   for font in 0..member.fonts.size {
     invariant totals.size == candidates.size
     invariant every i, candidate in candidates { is_total(member, totals[i], font, candidate) }
@@ -115,12 +114,36 @@ fn count_clipped(member: Translation, store: Store, candidates: [Setting]) -> Li
   totals
 }
 
-fn count_large_lines(member: Translation, candidate: Setting) -> Size {
-  claim result == large_lines_out(member, member.records.large, candidate)
+// So many records take 20 KB, and stay in the cache while every candidate is tried on them.
+const batch_size = 512
 
-  member.records.large.count(record => {
-    record.crosses_top_or_bottom(candidate, member.fonts.key_at(record.font))
-  })
+fn count_large_lines(member: Translation, candidates: [Setting]) -> List<Int> {
+  claim result.size == candidates.size
+  claim every i, candidate in candidates {
+    result[i] == large_lines_out(member, member.records.large, candidate)
+  }
+
+  large = member.records.large
+  var counts = List.filled(candidates.size, 0), start: Size = 0
+  while start < large.size {
+    invariant start <= large.size and counts.size == candidates.size
+    invariant every i, candidate in candidates {
+      counts[i] == large_lines_out(member, large[..start], candidate)
+    }
+
+    batch = large[start..min(start + batch_size, large.size)]
+    counts = List.filled_by(counts.size, i => counts[i] + count_batch(member, batch, candidates[i]))
+    start += batch.size
+  }
+
+  counts
+}
+
+fn count_batch(member: Translation, batch: [Record], candidate: Setting) -> Size {
+  proved require every record in batch { record.font < member.fonts.size }
+  claim result == large_lines_out(member, batch, candidate)
+
+  batch.count(record => record.crosses_top_or_bottom(candidate, member.fonts.key_at(record.font)))
 }
 
 // Counts one font's packed lines and all its glyphs. Each job returns its share of those counts.

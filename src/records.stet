@@ -79,22 +79,20 @@ pub proof fn excess_means_clipped(each: Line, font: Size, setting: Setting, max_
   line.reach_is_exact(each, max_width else 0, setting.font_size)
 }
 
-// From its lowest bit up, a word holds a record's fields in this order. The font fills the gap
-// that's left by putting above and below where a Span has them, at bits 0 and 16.
-const above_bits = 13
+// From its lowest bit up, a word holds a record's above, font, below, excess_width and key. The
+// font fills the gap that's left by putting the two sides where a Span has them, at bits 0 and 16.
+const side_bits = 13
 const font_bits = 3
-const below_bits = 13
 const width_bits = 11
 const key_bits = 24
 
-const font_shift = above_bits
+const font_shift = side_bits
 const below_shift = font_shift + font_bits
-const width_shift = below_shift + below_bits
+const width_shift = below_shift + side_bits
 const key_shift = width_shift + width_bits
 
-const above_mask = (1 << above_bits) - 1
+const side_mask = (1 << side_bits) - 1
 const font_mask = (1 << font_bits) - 1
-const below_mask = (1 << below_bits) - 1
 const width_mask = (1 << width_bits) - 1
 
 // This word stands for a record that doesn't fit in one. It takes up the last font number.
@@ -125,8 +123,7 @@ pub inline fn Records.count(self) -> Size {
 pub inline fn Records.add(edit self, record: Record) {
   claim @all == old @all + [record]
 
-  fits = (record.above < 1 << above_bits)
-    & (record.below < 1 << below_bits)
+  fits = ((record.above | record.below) < 1 << side_bits)
     & (record.font < packed_fonts)
     & (record.excess_width < 1 << width_bits)
     & (record.key < 1 << key_bits)
@@ -137,8 +134,8 @@ pub inline fn Records.add(edit self, record: Record) {
 }
 
 pub spec fn is_small(record: Record) -> Bool {
-  record.above < 1 << above_bits
-    and record.below < 1 << below_bits
+  record.above < 1 << side_bits
+    and record.below < 1 << side_bits
     and record.font < packed_fonts
     and record.excess_width < 1 << width_bits
     and record.key < 1 << key_bits
@@ -160,9 +157,9 @@ inline fn pack(record: Record) -> u64 {
 
 inline fn unpack(word: u64) -> Record {
   Record {
-    above: Int(word & above_mask),
+    above: Int(word & side_mask),
     font: Int((word >> font_shift) & font_mask),
-    below: Int((word >> below_shift) & below_mask),
+    below: Int((word >> below_shift) & side_mask),
     excess_width: Int((word >> width_shift) & width_mask),
     key: Int(word >> key_shift),
   }
@@ -193,7 +190,7 @@ inline fn span_in(word: u64, font: Size) -> Span {
 
   low = u32.wrap(word)
   is_in_font = low & (font_mask << font_shift) == u32(font) << font_shift
-  if is_in_font { low & (above_mask | (below_mask << below_shift)) } else { 0 }
+  if is_in_font { low & (side_mask | (side_mask << below_shift)) } else { 0 }
 }
 
 // How many of a font's lines stick out of a room, apart from the large ones.

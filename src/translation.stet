@@ -4,12 +4,12 @@ part safety, proofs/translation
 
 import ./cell { Cell, Component, Setting }
 import ./ink { InkBox }
-import ./line { Excess, Line }
-import ./planes { Store, room_of }
-import ./records { Placed, Record, Records }
+import ./line { Line }
+import ./planes { Store }
+import ./records { Record, Records }
 import ./slot { Slot }
 import ./spans { Spans }
-import ./strings { Strings, Tally }
+import ./strings { Strings }
 import ./units { FontUnits, Length, Pixels, Reach, UnitsPerEm }
 
 // The ink of the lines that are measured in the same font units.
@@ -215,80 +215,4 @@ pub fn Translation.ink_bounds(self) -> Map<UnitsPerEm, InkBox> {
 
 pub spec fn Translation.has_keys_below(self, count: Int) -> Bool {
   (every line in @lines { line.key < count }) and every key in @strings.keys { key < count }
-}
-
-// Whether the string with this key is a culprit on a row that allows this baseline.
-pub spec fn Translation.is_culprit(self, key: Int, allowed_baseline: Pixels) -> Bool {
-  @clips_ink(key, allowed_baseline) or @is_too_tall(key)
-}
-
-pub spec fn Translation.is_too_tall(self, key: Int) -> Bool {
-  @component.max_height is some(room)
-    and @strings.lines_of(key) * @component.design.line_height > room
-}
-
-// Whether a line with this key is clipped by its own design, or is taller than its row allows.
-pub spec fn Translation.clips_ink(self, key: Int, allowed_baseline: Pixels) -> Bool {
-  design = @component.design
-  any line in @lines {
-    line.key == key
-      and not (line.is_inside(design, @component.max_width)
-        and line.fits_above(allowed_baseline, design.font_size))
-  }
-}
-
-// The design, with its top edge lowered if it has more room above than its row allows. Moving the
-// baseline up instead would add room underneath, and hide the strings that the design clips there.
-inline fn Translation.trimmed_design(self, allowed_baseline: Pixels) -> Setting {
-  design = @component.design
-  baseline = min(design.baseline, allowed_baseline)
-  Setting { ..design, baseline, line_height: baseline + design.line_height - design.baseline }
-}
-
-// Returns the records of the lines that are culprits on a row that allows this baseline, in order.
-pub fn Translation.clipped_lines(self, allowed_baseline: Pixels) -> List<Placed> {
-  claim every key: Size {
-    @clips_ink(key, allowed_baseline) == any placed in result { placed.record.key == key }
-  }
-
-  claim every placed in result { @has_font(placed.record.font) }
-
-  design = @trimmed_design(allowed_baseline)
-  rooms = @fonts.map((units_per_em, _) => room_of(design, units_per_em))
-  prove every i, record in @records.all {
-    record.crosses_any_side(rooms[record.font])
-      == not @lines[i].is_inside(design, @component.max_width)
-  } by {
-    clipped_means_outside(@lines[i], record.font, design, @component.max_width)
-  }
-
-  @records.clipped(rooms)
-}
-
-pub spec fn Translation.has_font(self, font: Size) -> Bool { font < @fonts.size }
-
-// Returns how much more room a line needs than its design and its row allow.
-pub inline fn Translation.excess(self, record: Record, allowed_baseline: Pixels) -> Excess {
-  proved require @has_font(record.font)
-
-  record.excess(@trimmed_design(allowed_baseline), @fonts.key_at(record.font))
-}
-
-pub spec fn Translation.has_tall_strings(self, tall: [Tally]) -> Bool {
-  every key: Size {
-    @is_too_tall(key) == any tally in tall { tally.key == key }
-  }
-}
-
-// Returns the strings that are too tall at the design's line height, in the order they were
-// started.
-pub fn Translation.tall_strings(self) -> List<Tally> {
-  claim @has_tall_strings(result)
-
-  @strings.tallies().filter(tally => @excess_height(tally) > 0)
-}
-
-pub fn Translation.excess_height(self, tally: Tally) -> Size {
-  room = @component.max_height else return 0
-  tally.excess(@component.design.line_height, room)
 }

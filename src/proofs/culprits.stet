@@ -15,7 +15,7 @@ pub proof fn take_the_room(
   claim are_enough(named, members, keys) by {
     prove every member in members {
       every line in member.lines {
-        member.is_culprit(line.key, allowed)
+        is_culprit(member, line.key, allowed)
           or line.is_inside(
             Setting { ..member.component.design, baseline: allowed },
             member.component.max_width,
@@ -34,7 +34,7 @@ pub proof fn take_the_room(
 
     prove if are_enough([], members, keys) {
       every member in members {
-        every key: Int { not member.is_too_tall(key) }
+        every key: Int { not is_too_tall(member, key) }
       }
     }
   }

@@ -75,16 +75,6 @@ proof fn font_bounds_are_exact(member: Translation, units_per_em: UnitsPerEm) {
   glyphs_come_from_lines(member.lines, units_per_em)
 }
 
-proof fn clipped_means_outside(each: Line, font: Size, setting: Setting, max_width: Pixels?) {
-  spec record = Record(each, font, setting.font_size, max_width)
-  claim record.crosses_any_side(room_of(setting, each.units_per_em))
-    == not each.is_inside(setting, max_width)
-
-  line.reach_is_exact(each, setting.baseline, setting.font_size)
-  line.reach_is_exact(each, setting.line_height - setting.baseline, setting.font_size)
-  line.reach_is_exact(each, max_width else 0, setting.font_size)
-}
-
 pub proof fn still_in(before: Store, after: Store, member: Translation) {
   require after.extends(before)
   claim if member.is_in(before) { member.is_in(after) }
