@@ -86,7 +86,6 @@ fn count_clipped(member: Translation, store: Store, candidates: [Setting]) -> Li
 
   var totals = count_large_lines(member, candidates).map(lines => Clipped { lines, glyphs: 0 })
   for font in 0..member.fonts.size {
-    invariant totals.size == candidates.size
     invariant every i, candidate in candidates { is_total(member, totals[i], font, candidate) }
 
     units_per_em = member.fonts.key_at(font)

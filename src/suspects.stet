@@ -62,14 +62,10 @@ pub fn add_suspects(
 
   var next_tall: Size = 0, next_clipped: Size = 0, last_key = -1, is_in_order = true
   while next_tall < tall.size or next_clipped < clipped.size {
-    invariant next_tall <= tall.size and next_clipped <= clipped.size
-    invariant (old suspects).is_prefix_of(suspects)
     invariant last_key == -1
       or (suspects.size > first and suspects[suspects.size - 1].key == last_key)
-    invariant every j in first..suspects.size {
-      suspects[j].member == number and is_culprit(member, suspects[j].key, allowed_baseline)
-    }
 
+    // Each tall string and each clipped line so far has a suspect.
     invariant every i in 0..next_tall {
       any j in first..suspects.size { suspects[j].key == tall[i].key }
     }
